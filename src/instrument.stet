@@ -1,0 +1,58 @@
+// The instrument's datasheet, and the port through which it's driven.
+//
+// It has three pendulums on slanted springs. Each moves along a line 35.26° above the horizontal,
+// U toward north, V toward 120° and W toward 240°, so the three lines are at right angles.
+
+pub const samples_per_second = 100
+
+// Arrays of three are in this order.
+pub table Axis | label: Str {
+  u            | "U"
+  v            | "V"
+  w            | "W"
+}
+
+// A mass's velocity against the frame, from a 24-bit digitizer. One count is 1 nm/s.
+pub const full_scale = 8_388_607
+pub type Counts = Int where -full_scale <= it <= full_scale
+
+// A mass's distance from its center. One millivolt is 100 nm, and there's a stop on either side.
+pub const stop_millivolts = 10_000
+pub type Millivolts = Int where -stop_millivolts <= it <= stop_millivolts
+
+// What an adjustment motor does during one sample. A step moves its mass by 7 to 13 mV, but the
+// motor is sticky and has no encoder, so some steps are lost. The spring then creeps to its new
+// length, with a time constant of 5 to 8 s.
+pub type Step = down | stay | up
+
+// What the instrument is told to do during one sample.
+pub type Drive =
+  | idle
+  | motors([Step; 3])
+  | open_clamps   // A full stroke of the clamp motors takes up to 2.5 s.
+  | close_clamps  // A clamp may catch on the way, and then has to be backed off.
+  | coil          // The test coil pushes each mass by about 2 V.
+
+pub fn Drive.runs_a_motor(self) -> Bool {
+  match self {
+    :motors(_) | :open_clamps | :close_clamps => true
+    :idle | :coil => false
+  }
+}
+
+pub data Reading { velocity: Counts, position: Millivolts, is_switch_closed: Bool }
+
+// The readings of the three masses, at one moment.
+pub type Frame = [Reading; 3]
+
+pub port Instrument {
+  // Applies `drive` for one sample, and returns the readings at the end of it.
+  exchange(drive: Drive) -> Frame
+}
+
+// The number of whole samples in a length of time.
+pub fn samples_in(length: Duration) -> Size {
+  require length >= 0s
+
+  length.ms() / (1000 / samples_per_second)
+}
