@@ -42,6 +42,10 @@ pub fn Drive.runs_a_motor(self) -> Bool {
 
 pub data Reading { velocity: Counts, position: Millivolts, is_switch_closed: Bool }
 
+pub fn Reading.is_at_stop(self) -> Bool { @position.abs() == stop_millivolts }
+
+pub fn Reading.is_clipped(self) -> Bool { @is_at_stop() or @velocity.abs() == full_scale }
+
 // The readings of the three masses, at one moment.
 pub type Frame = [Reading; 3]
 

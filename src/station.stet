@@ -1,0 +1,108 @@
+// The only way to the instrument. Every drive goes through `Station.tick`, which records the sample
+// that it gives and marks its quality, so no motor or pulse can go unflagged.
+import ./channels { Channels }
+import ./instrument { Drive, Frame, Instrument, samples_per_second }
+
+// A motor moves a mass at up to 130,000 counts, and three make 225,000 on the vertical channel.
+// The slowest spring takes 8 s × ln(225,000 / 0.5) = 104 s to bring that below half a count.
+const motor_tail = 110 * samples_per_second
+
+// A pulse or a knock on a stop only rings the pendulum. Even with weak damping, that falls by a
+// factor of e every 2.2 s.
+const ringing_tail = 35 * samples_per_second
+
+// A mark is for all three channels, since they're mixtures of the same masses.
+pub data Marks {
+  motor: Bool = false,
+  pulse: Bool = false,
+  clipped: Bool = false,
+  out_of_service: Bool = false,
+}
+
+// `number` counts samples from 0, on arrival at the site.
+pub data Sample { number: Size, channels: Channels, marks: Marks }
+
+pub port Recorder {
+  write(sample: Sample)
+}
+
+pub type Station {
+  pub readonly now: Size = 0,  // the number of the next sample
+  pub readonly is_in_service: Bool = false,
+
+  // Each is the first sample that's clear of that mark.
+  motor_until: Int = 0,
+  pulse_until: Int = 0,
+  clipped_until: Int = 0,
+
+  drives: ProofOnly<List<Drive>> = proof_only([]),  // one for each sample so far
+}
+  claim @drives.size == @now
+  claim every i in 0..@now {
+    if is_motor(@drives[i]) { i + motor_tail < @motor_until }
+  }
+  claim every i in 0..@now {
+    if @drives[i] is :coil { i + ringing_tail < @pulse_until }
+  }
+
+spec fn is_motor(drive: Drive) -> Bool { drive is not :idle and drive is not :coil }
+
+pub fn Station.new() -> Station { Station {} }
+
+// Samples are marked as out of service except between these two calls.
+pub fn Station.enter_service(edit self) { @is_in_service = true }
+
+pub fn Station.leave_service(edit self) { @is_in_service = false }
+
+// Applies `drive` for one sample, records that sample, and returns its readings.
+pub fn Station.tick(edit self, drive: Drive) -> Frame {
+  // `drives` is just what the instrument was sent, and each drive gives one sample.
+  claim @drives == old @drives + [drive]
+  claim before Instrument.exchange(sent) { sent == drive }
+  claim Instrument.exchange.calls.size == 1 and Recorder.write.calls.size == 1
+  claim before Recorder.write(sample) { sample.number == old @now }
+
+  // A sample is flagged if a motor ran during it, or in the 110 s before it.
+  claim before Recorder.write(sample) {
+    every i, past in old @drives + [drive] {
+      if is_motor(past) and sample.number - i <= 110 * 100 { sample.marks.motor }
+    }
+  }
+
+  // A sample is flagged if the coil pushed during it, or in the 35 s before it.
+  claim before Recorder.write(sample) {
+    every i, past in old @drives + [drive] {
+      if past is :coil and sample.number - i <= 35 * 100 { sample.marks.pulse }
+    }
+  }
+
+  frame = Instrument.exchange(drive)
+  number = @now
+  @now += 1
+  @drives = proof_only(@drives + [drive])
+  if drive.runs_a_motor() { @motor_until = @now + motor_tail }
+  if drive is :coil { @pulse_until = @now + ringing_tail }
+  if frame.any(reading => reading.is_clipped()) { @clipped_until = @now + ringing_tail }
+
+  marks = Marks {
+    motor: number < @motor_until,
+    pulse: number < @pulse_until,
+    clipped: number < @clipped_until,
+    out_of_service: not @is_in_service,
+  }
+
+  Recorder.write(Sample { number, channels: channels.from_frame(frame), marks })
+  frame
+}
+
+// Records one sample, with the motors and the coil off.
+pub fn Station.listen(edit self) -> Frame {
+  claim before Instrument.exchange(drive) { drive is :idle }
+
+  @tick(:idle)
+}
+
+// Applies one drive for a number of samples.
+pub fn Station.hold(edit self, drive: Drive, samples: Size) {
+  for _ in 0..samples { _ = @tick(drive) }
+}
