@@ -25,17 +25,22 @@ pub type Millivolts = Int where -stop_millivolts <= it <= stop_millivolts
 // length, with a time constant of 5 to 8 s.
 pub type Step = down | stay | up
 
-// What the instrument is told to do during one sample.
+// Whether something holds for each mass.
+pub type Masses = [Bool; 3]
+pub const all_masses: Masses = [true; 3]
+
+// What the instrument is told to do during one sample. A clamp's full stroke takes up to 2.5 s. It
+// may catch as it closes, and then has to be opened again.
 pub type Drive =
   | idle
   | motors([Step; 3])
-  | open_clamps   // A full stroke of the clamp motors takes up to 2.5 s.
-  | close_clamps  // A clamp may catch on the way, and then has to be backed off.
-  | coil          // The test coil pushes each mass by about 2 V.
+  | open_clamps(Masses)
+  | close_clamps
+  | coil  // The test coil pushes each mass by about 2 V.
 
 pub fn Drive.runs_a_motor(self) -> Bool {
   match self {
-    :motors(_) | :open_clamps | :close_clamps => true
+    :motors(_) | :open_clamps(_) | :close_clamps => true
     :idle | :coil => false
   }
 }

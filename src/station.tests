@@ -20,7 +20,7 @@ test "each mark lasts from its cause to the end of its tail"
     with Instrument = Site.with_builds(Conditions {}, [typical; 3]) {
   var station = Station.new()
   station.hold(:idle, 10)
-  station.hold(:open_clamps, 300)
+  station.hold(:open_clamps([true; 3]), 300)
   station.enter_service()
   station.hold(:idle, 12_000)
   station.hold(:motors([:stay, :up, :stay]), 1)
@@ -37,7 +37,7 @@ test "one mass on its stop marks the sample as clipped" {
   builds[each(0..3)].offset_millivolts = each(-12_000.0, 12_000.0)
   with Instrument = Site.with_builds(Conditions {}, builds) {
     var station = Station.new()
-    station.hold(:open_clamps, 1000)
+    station.hold(:open_clamps([true; 3]), 1000)
   }
 
   expect Recorder.samples[999].marks.clipped
@@ -50,7 +50,7 @@ fn disturb(site: Site, drive: Drive, samples: Size) -> (Int, Int) {
     var tape = Tape {}
     with Instrument = copy site, Recorder = edit tape {
       var station = Station.new()
-      station.hold(:open_clamps, 300)
+      station.hold(:open_clamps([true; 3]), 300)
       station.hold(:idle, 12_000)
       station.hold(middle, samples)
       station.hold(:idle, 15_000)

@@ -2,7 +2,7 @@
 import arrays
 import math { tau }
 import random
-import ../instrument { Drive, Reading, Step, full_scale, stop_millivolts }
+import ../instrument { Axis, Drive, Reading, Step, full_scale, stop_millivolts }
 import ./ground { step_seconds, uniform }
 import ./mechanics { Clamp, Motor }
 import ./oscillator { Oscillator }
@@ -58,6 +58,7 @@ pub data Surroundings {
 }
 
 pub type Mass {
+  axis: Axis,
   build: Build,
   faults: [Bool; 7],  // by the fault's position
   rng: random.Rng,
@@ -71,10 +72,11 @@ pub type Mass {
 }
 
 // A mass arrives locked.
-pub fn Mass.new(build: Build, faults: [Fault], take rng: random.Rng) -> Mass {
+pub fn Mass.new(axis: Axis, build: Build, faults: [Fault], take rng: random.Rng) -> Mass {
   period = if faults.has(:soft_spring) { build.period * 1.25 } else { build.period }
   damping = if faults.has(:weak_damping) { build.damping * 0.6 } else { build.damping }
   Mass {
+    axis,
     build,
     faults: arrays.map(Fault.all, fault => faults.has(fault)),
     rng,
@@ -89,7 +91,7 @@ pub fn Mass.new(build: Build, faults: [Fault], take rng: random.Rng) -> Mass {
 fn Mass.has(self, fault: Fault) -> Bool { @faults[Int(fault)] }
 
 fn Mass.move_clamp(edit self, drive: Drive) {
-  if drive is :open_clamps and not @has(:seized_clamp) {
+  if drive is :open_clamps(which) and which[Int(@axis)] and not @has(:seized_clamp) {
     @clamp.open(edit @rng)
     @travel = max(@travel, stop * @clamp.opening())
   } else if drive is :close_clamps and not @has(:blocked_clamp) {
@@ -106,9 +108,9 @@ fn Mass.rest(self, degrees: F64) -> F64 {
   millivolts * millivolt
 }
 
-// `step` is this mass's part of `drive`.
-pub fn Mass.advance(edit self, drive: Drive, step: Step, surroundings: Surroundings) {
+pub fn Mass.advance(edit self, drive: Drive, surroundings: Surroundings) {
   @move_clamp(drive)
+  step: Step = if drive is :motors(steps) { steps[Int(@axis)] } else { :stay }
   if not @has(:jammed_motor) { @motor.advance(step, edit @rng) }
 
   // The creep ends outright, since subnormal floats would slow a long run to a crawl.

@@ -11,23 +11,20 @@ const plain = Build {
 
 // Holds one drive on still ground, and returns the last reading.
 fn Mass.hold(edit self, drive: Drive, seconds: Int, degrees: F64 = 0.0) -> Reading {
-  step = if drive is :motors(steps) { steps[0] } else { :stay }
-  for _ in 0..seconds * 100 {
-    @advance(drive, step, Surroundings { acceleration: 0.0, degrees })
-  }
+  for _ in 0..seconds * 100 { @advance(drive, Surroundings { acceleration: 0.0, degrees }) }
 
   @read(0.0, 0.0)
 }
 
 fn unlocked(faults: [Fault] = []) -> Mass {
-  var mass = Mass.new(plain, faults, random.new(1))
-  _ = mass.hold(:open_clamps, 3)
+  var mass = Mass.new(:u, plain, faults, random.new(1))
+  _ = mass.hold(:open_clamps([true; 3]), 3)
   _ = mass.hold(:idle, 20)
   mass
 }
 
 test "a mass arrives locked, and swings to its offset once it's free" {
-  var mass = Mass.new(plain, [], random.new(1))
+  var mass = Mass.new(:u, plain, [], random.new(1))
   expect mass.hold(:coil, 5) == Reading { velocity: 0, position: 0, is_switch_closed: true }
   expect unlocked().read(0.0, 0.0)
     == Reading { velocity: 0, position: 3000, is_switch_closed: false }

@@ -45,7 +45,7 @@ pub fn Site.with_builds(conditions: Conditions, builds: [Build; 3]) -> Site {
   time_of_day = uniform(edit noise, 0.0, tau)
   masses = arrays.map(Axis.all, axis => {
     faults = conditions.faults.filter(fault => fault.0 == axis).map(fault => fault.1)
-    Mass.new(builds[Int(axis)], faults, random.stream(seed, 4 + Int(axis)))
+    Mass.new(axis, builds[Int(axis)], faults, random.stream(seed, 4 + Int(axis)))
   })
 
   Site {
@@ -97,8 +97,7 @@ pub fn Site.advance(edit self, drive: Drive) -> Frame {
       + rattles[i] * rattle
     acceleration = (velocity - @frame_velocity[i]) * F64(samples_per_second)
     @frame_velocity[i] = velocity
-    step = if drive is :motors(steps) { steps[i] } else { :stay }
-    @masses[i].advance(drive, step, Surroundings { acceleration, degrees: @degrees })
+    @masses[i].advance(drive, Surroundings { acceleration, degrees: @degrees })
   }
 
   velocity_noises = three_noises(edit @noise)

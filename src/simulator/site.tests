@@ -20,7 +20,7 @@ test "a seed always gives the same site" {
   var frames = List<Frame>()
   for seed in [1, 1, 2] {
     var site = Site.new(Conditions { seed })
-    frames.push(site.hold(:open_clamps, 3))
+    frames.push(site.hold(:open_clamps([true; 3]), 3))
   }
 
   expect frames[0] == frames[1]
@@ -30,7 +30,7 @@ test "a seed always gives the same site" {
 test "the masses drift as the instrument warms" {
   var mild = Site.with_builds(Conditions {}, [centered; 3])
   var hot = Site.with_builds(Conditions { warming_degrees: 10.0 }, [centered; 3])
-  _ = (mild.hold(:open_clamps, 3), hot.hold(:open_clamps, 3))
+  _ = (mild.hold(:open_clamps([true; 3]), 3), hot.hold(:open_clamps([true; 3]), 3))
 
   // Ten minutes are a quarter of the time constant: 10° × (1 - e^-0.25) × 400 mV = 885 mV.
   drift = hot.hold(:idle, 597)[0].position - mild.hold(:idle, 597)[0].position
@@ -39,14 +39,14 @@ test "the masses drift as the instrument warms" {
 
 test "a fault is only in the mass that it names" {
   var site = Site.new(Conditions { faults: [(:v, :seized_clamp)] })
-  frame = site.hold(:open_clamps, 3)
+  frame = site.hold(:open_clamps([true; 3]), 3)
   expect frame.map(reading => reading.is_switch_closed) == [false, true, false]
 }
 
 // A seismometer follows the ground only above its own frequency, so the match isn't exact.
 test "the three channels follow the ground's motion" {
   var site = Site.with_builds(Conditions { seed: each(0..4) }, [centered; 3])
-  _ = site.hold(:open_clamps, 3)
+  _ = site.hold(:open_clamps([true; 3]), 3)
   _ = site.hold(:idle, 20)
   var ground = copy site.ground, shared = [0.0; 3], true_power = [0.0; 3]
   for _ in 0..6000 {
