@@ -1,14 +1,26 @@
 // What the tests of several modules share.
 import ./channels { Channels }
+import ./journal { Event, Journal }
 import ./station { Recorder, Sample }
 import ./simulator/mass { Build }
 
-// Keeps all that's recorded.
-pub type Tape { pub samples: List<Sample> = [] }
+// Keeps all that's recorded, and says that it has failed once it has `room` samples.
+pub type Tape { pub samples: List<Sample> = [], pub room: Size = 1 << 56 }
 
 pub Tape is Recorder {
   fn write(edit self, sample: Sample) { @samples.push(sample) }
+
+  fn has_failed(self) -> Bool { @samples.size >= @room }
 }
+
+// Keeps each event, with the number of the sample that followed it.
+pub type Diary { pub entries: List<(Size, Event)> = [] }
+
+pub Diary is Journal {
+  fn note(edit self, now: Size, event: Event) { @entries.push((now, event)) }
+}
+
+pub fn Diary.events(self) -> List<Event> { @entries.map(entry => entry.1) }
 
 // A mass in the middle of the datasheet's ranges, which is centered and doesn't drift.
 pub const typical = Build {

@@ -29,6 +29,8 @@ pub type Step = down | stay | up
 pub type Masses = [Bool; 3]
 pub const all_masses: Masses = [true; 3]
 
+pub fn axes_of(masses: Masses) -> List<Axis> { Axis.all.filter(axis => masses[Int(axis)]) }
+
 // What the instrument is told to do during one sample. A clamp's full stroke takes up to 2.5 s. It
 // may catch as it closes, and then has to be opened again.
 pub type Drive =

@@ -24,6 +24,7 @@ pub data Sample { number: Size, channels: Channels, marks: Marks }
 
 pub port Recorder {
   write(sample: Sample)
+  has_failed() readonly -> Bool  // If so, samples are being lost.
 }
 
 pub type Station {

@@ -1,0 +1,33 @@
+// What the field team is told as the visit goes on.
+import ./instrument { Axis, samples_per_second }
+
+pub type Event =
+  | unlocked
+  | still_locked(Axis)
+  | recording
+  | locking
+  | not_locked(Axis)
+  | ready_to_carry
+
+pub port Journal {
+  note(now: Size, event: Event)
+}
+
+fn Event.text(self) -> Text {
+  match self {
+    :unlocked => "unlocked"
+    :still_locked(axis) => "FAULT: {axis.label} didn't unlock"
+    :recording => "setup is finished, recording"
+    :locking => "locking"
+    :not_locked(axis) => "DO NOT CARRY: {axis.label} isn't confirmed locked"
+    :ready_to_carry => "all three masses are confirmed locked: ready to carry"
+  }
+}
+
+// Puts the time since arrival before the event, as in "0:01:05  unlocked".
+pub fn line(now: Size, event: Event) -> Text {
+  seconds = now / samples_per_second
+  "{seconds / 3600}:{(seconds / 60 % 60).zero_pad(2)}:{(seconds % 60).zero_pad(2)}  {event.text()}"
+}
+
+expect line(372_599, :still_locked(:v)) == "1:02:05  FAULT: V didn't unlock"

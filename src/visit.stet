@@ -1,0 +1,65 @@
+// One visit to a site, from unlocking the masses to locking them again.
+import ./clamps
+import ./instrument { Instrument, axes_of, samples_per_second }
+import ./journal { Journal }
+import ./station { Recorder, Station }
+
+pub type Outcome =
+  | sound   // The masses are locked, and nothing went wrong.
+  | faulty  // The masses are locked, but something went wrong before that.
+  | not_locked
+
+// Returns whether the instrument is fit to record.
+fn set_up(edit station: Station) -> Bool {
+  still_locked = axes_of(clamps.unlock(edit station))
+  for axis in still_locked { Journal.note(station.now, :still_locked(axis)) }
+  if not still_locked.is_empty() { return false }
+  Journal.note(station.now, :unlocked)
+  true
+}
+
+// Records for `samples`, or until the recorder fails.
+fn record(edit station: Station, samples: Size) {
+  Journal.note(station.now, :recording)
+  station.enter_service()
+  end = station.now + samples
+  while station.now < end and not Recorder.has_failed() {
+    for _ in 0..min(end - station.now, samples_per_second) { _ = station.listen() }
+  }
+
+  station.leave_service()
+}
+
+// Sets the instrument up, records for `samples`, and locks it.
+pub fn run(samples: Size) -> Outcome {
+  // It's declared ready to carry only if the last check found no mass loose, and the instrument
+  // isn't driven again after that.
+  claim before Journal.note(_, event) {
+    if event is :ready_to_carry { last clamps.find_loose returned [false, false, false] }
+  }
+
+  claim (result is not :not_locked) == (last clamps.find_loose returned [false, false, false])
+  claim before Instrument.exchange(_) { not clamps.find_loose returned [false, false, false] }
+
+  // However the visit went, it ends by locking.
+  claim clamps.lock called
+
+  // One station sees every drive, so its marks leave none out.
+  claim Station.new.calls.size == 1
+  claim never uses Instrument except [Station.tick]
+  claim never uses Recorder.write except [Station.tick]
+
+  var station = Station.new()
+  is_sound = set_up(edit station)
+  if is_sound { record(edit station, samples) }
+
+  Journal.note(station.now, :locking)
+  loose = clamps.lock(edit station)
+  if loose.has(true) {
+    for axis in axes_of(loose) { Journal.note(station.now, :not_locked(axis)) }
+    return :not_locked
+  }
+
+  Journal.note(station.now, :ready_to_carry)
+  if is_sound { :sound } else { :faulty }
+}
