@@ -1,0 +1,43 @@
+// These tests run the real main on a simulated machine.
+import server/scenarios { run_command }
+
+fn with_tool(scene: fn()) { scenarios.run(main, autostart: false, scene) }
+
+test "it prints the samples, and tells the team when they can carry it" with scenarios {
+  with_tool(() => {
+    visit = run_command("--record 2s")
+    expect visit.exit_code == 0
+    expect visit.stdout.starts_with("seconds,z,z_marks,n,n_marks,e,e_marks\n0.00,")
+    expect visit.stdout.lines().count(row => not row.ends_with("X")) == 1 + 200
+    expect visit.stderr.starts_with("0:00:03  unlocked\n")
+    expect visit.stderr.ends_with("  all three masses are confirmed locked: ready to carry\n")
+  })
+}
+
+test "the exit code says whether there was a fault, and whether it can be carried" with scenarios {
+  with_tool(() => {
+    seized = run_command("--record 1s --fault v seized-clamp")
+    expect seized.exit_code == 1 and seized.stderr.contains("FAULT: V didn't unlock")
+    loose = run_command("--record 1s --fault w slipping-clamp")
+    expect loose.exit_code == 3 and not loose.stderr.contains("ready")
+    expect loose.stderr.ends_with("  DO NOT CARRY: W isn't confirmed locked\n")
+  })
+}
+
+test "a wrong option unlocks nothing" with scenarios {
+  with_tool(() => {
+    for arguments in [
+      "--record -1s",
+      "--record soon",
+      "--warming 101",
+      "--warming nan",
+      "--shake 1m 1m",
+      "--shake 1m 1m 0",
+      "--shake -1m 1m 5",
+      "--fault x dead-coil",
+    ] {
+      refused = run_command(arguments)
+      expect refused.exit_code == 2 and refused.stdout == ""
+    }
+  })
+}
