@@ -1,0 +1,60 @@
+// Predicts where the masses will settle, long before their springs have stopped creeping.
+import arrays
+import ./instrument { Millivolts, samples_per_second, stop_millivolts }
+import ./station { Station }
+
+// The pendulum's own swing has to die down first, so that only the creep is left.
+const swing_samples = 3 * samples_per_second
+const window_samples = 2 * samples_per_second
+
+// A mass's mean position over some samples.
+pub data Window { mean: Millivolts, touched_stop: Bool = false }
+
+pub data Forecast {
+  current: Millivolts,
+  settled: Millivolts,  // at a stop, if the mass would go beyond it
+}
+
+// Creep is exponential, so each change from one window to the next is the same fraction of the one
+// before, and what's left is the sum of a geometric series (Aitken's extrapolation).
+pub fn predict(windows: [Window; 3]) -> Forecast {
+  current = windows[2].mean
+
+  // A stop cuts the curve off. This is still on the right side, which is all that a bracket needs.
+  if windows.any(window => window.touched_stop) { return Forecast { current, settled: current } }
+
+  first_change = windows[1].mean - windows[0].mean
+  change = current - windows[1].mean
+  slowing = (first_change - change) * change.sign()
+
+  // With the datasheet's time constants, what's left is 2 to 3.6 times the last change. Holding it
+  // to that keeps noise and drift from being magnified, when there's little creep to measure.
+  most = change.abs() * 36 / 10
+  left = if slowing > 0 { (change * change / slowing).clamp(change.abs() * 2, most) } else { most }
+  settled = current + left * change.sign()
+  Forecast { current, settled: settled.clamp(-stop_millivolts, stop_millivolts) }
+}
+
+// Listens for `samples`, and returns each mass's mean position.
+pub fn average(edit station: Station, samples: Size) -> [Window; 3] {
+  require samples > 0
+
+  var sums = [0; 3], touched_stop = [false; 3]
+  for _ in 0..samples {
+    for i, reading in station.listen() {
+      sums[i] += reading.position
+      touched_stop[i] = touched_stop[i] or reading.is_at_stop()
+    }
+  }
+
+  arrays.map([0, 1, 2], i => Window { mean: sums[i] / samples, touched_stop: touched_stop[i] })
+}
+
+// Watches the masses for 9 seconds.
+pub fn forecast(edit station: Station) -> [Forecast; 3] {
+  for _ in 0..swing_samples { _ = station.listen() }
+  first = average(edit station, window_samples)
+  second = average(edit station, window_samples)
+  third = average(edit station, window_samples)
+  arrays.map([0, 1, 2], i => predict([first[i], second[i], third[i]]))
+}
