@@ -1,9 +1,11 @@
 // What the field team is told as the visit goes on.
-import ./instrument { Axis, samples_per_second }
+import ./instrument { Axis, Millivolts, samples_per_second }
 
 pub type Event =
   | unlocked
   | still_locked(Axis)
+  | centered([Millivolts; 3])
+  | not_centered(Axis)
   | recording
   | locking
   | not_locked(Axis)
@@ -17,6 +19,8 @@ fn Event.text(self) -> Text {
   match self {
     :unlocked => "unlocked"
     :still_locked(axis) => "FAULT: {axis.label} didn't unlock"
+    :centered([u, v, w]) => "centered: U {u} mV, V {v} mV, W {w} mV"
+    :not_centered(axis) => "FAULT: {axis.label} couldn't be centered"
     :recording => "setup is finished, recording"
     :locking => "locking"
     :not_locked(axis) => "DO NOT CARRY: {axis.label} isn't confirmed locked"

@@ -1,4 +1,5 @@
 // One visit to a site, from unlocking the masses to locking them again.
+import ./centering
 import ./clamps
 import ./instrument { Instrument, axes_of, samples_per_second }
 import ./journal { Journal }
@@ -9,13 +10,24 @@ pub type Outcome =
   | faulty  // The masses are locked, but something went wrong before that.
   | not_locked
 
+// Returns false if there was a fault.
+fn report_centering(now: Size, outcome: centering.Outcome) -> Bool {
+  match outcome {
+    :centered(positions) => Journal.note(now, :centered(positions))
+    :stuck(masses) => for axis in axes_of(masses) { Journal.note(now, :not_centered(axis)) }
+  }
+
+  outcome is not :stuck(_)
+}
+
 // Returns whether the instrument is fit to record.
 fn set_up(edit station: Station) -> Bool {
   still_locked = axes_of(clamps.unlock(edit station))
   for axis in still_locked { Journal.note(station.now, :still_locked(axis)) }
   if not still_locked.is_empty() { return false }
   Journal.note(station.now, :unlocked)
-  true
+  outcome = centering.center(edit station)
+  report_centering(station.now, outcome)
 }
 
 // Records for `samples`, or until the recorder fails.

@@ -21,6 +21,12 @@ test "a mass that doesn't unlock ends the visit, and the others are locked again
   expect Recorder.samples.all(sample => sample.marks.out_of_service)
 }
 
+test "a mass that can't be centered ends the visit"
+    with Instrument = Site.new(Conditions { faults: [(:u, :jammed_motor)] }) {
+  expect run(1000) == :faulty
+  expect Journal.events() == [:unlocked, :not_centered(:u), :locking, :ready_to_carry]
+}
+
 test "an instrument with a loose mass isn't ready to carry" {
   axis = each(Axis.all)
   faults = [(axis, each(Fault.blocked_clamp, Fault.slipping_clamp))]
