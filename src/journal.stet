@@ -1,11 +1,13 @@
 // What the field team is told as the visit goes on.
 import ./instrument { Axis, Millivolts, samples_per_second }
+import ./response { Response }
 
 pub type Event =
   | unlocked
   | still_locked(Axis)
   | centered([Millivolts; 3])
   | not_centered(Axis)
+  | tested(Axis, Response)
   | recording
   | locking
   | not_locked(Axis)
@@ -15,12 +17,23 @@ pub port Journal {
   note(now: Size, event: Event)
 }
 
+fn describe_response(axis: Axis, found: Response) -> Text {
+  figures = "period {found.period.to_fixed(2)} s, damping {found.damping.to_fixed(3)}, "
+    + "push {found.push_millivolts.to_fixed(0)} mV"
+  match found.verdict() {
+    :good => "{axis.label} responds well: {figures}"
+    :out_of_range => "FAULT: {axis.label}'s response is out of range: {figures}"
+    :unclear => "FAULT: {axis.label} gave no clear response to the test pulse"
+  }
+}
+
 fn Event.text(self) -> Text {
   match self {
     :unlocked => "unlocked"
     :still_locked(axis) => "FAULT: {axis.label} didn't unlock"
     :centered([u, v, w]) => "centered: U {u} mV, V {v} mV, W {w} mV"
     :not_centered(axis) => "FAULT: {axis.label} couldn't be centered"
+    :tested(axis, found) => describe_response(axis, found)
     :recording => "setup is finished, recording"
     :locking => "locking"
     :not_locked(axis) => "DO NOT CARRY: {axis.label} isn't confirmed locked"

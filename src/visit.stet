@@ -1,8 +1,9 @@
 // One visit to a site, from unlocking the masses to locking them again.
 import ./centering
 import ./clamps
-import ./instrument { Instrument, axes_of, samples_per_second }
+import ./instrument { Axis, Instrument, axes_of, samples_per_second }
 import ./journal { Journal }
+import ./pulse
 import ./station { Recorder, Station }
 
 pub type Outcome =
@@ -27,7 +28,14 @@ fn set_up(edit station: Station) -> Bool {
   if not still_locked.is_empty() { return false }
   Journal.note(station.now, :unlocked)
   outcome = centering.center(edit station)
-  report_centering(station.now, outcome)
+  if not report_centering(station.now, outcome) { return false }
+
+  responses = pulse.check(edit station)
+  for axis in Axis.all {
+    Journal.note(station.now, :tested(axis, responses[Int(axis)]))
+  }
+
+  pulse.are_good(responses)
 }
 
 // Records for `samples`, or until the recorder fails.

@@ -1,6 +1,7 @@
 import ./fakes { Diary, Tape }
 import ./instrument { Axis }
 import ./journal { Event }
+import ./response { Verdict }
 import ./simulator/mass { Fault }
 import ./simulator/site { Conditions, Site }
 
@@ -25,6 +26,19 @@ test "a mass that can't be centered ends the visit"
     with Instrument = Site.new(Conditions { faults: [(:u, :jammed_motor)] }) {
   expect run(1000) == :faulty
   expect Journal.events() == [:unlocked, :not_centered(:u), :locking, :ready_to_carry]
+}
+
+test "a mass with a bad response ends the visit" {
+  (fault, verdict) = each(
+    (Fault.dead_coil, Verdict.unclear),
+    (Fault.weak_damping, Verdict.out_of_range),
+    (Fault.soft_spring, Verdict.out_of_range),
+  )
+  with Instrument = Site.new(Conditions { faults: [(:v, fault)] }) { expect run(1000) == :faulty }
+  verdicts = Journal.events()
+    .filter_map(event => if event is :tested(_, found) { found.verdict() } else { none })
+  expect verdicts == [:good, verdict, :good]
+  expect not Journal.events().has(:recording)
 }
 
 test "an instrument with a loose mass isn't ready to carry" {

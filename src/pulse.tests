@@ -1,0 +1,27 @@
+import random
+import ./centering
+import ./clamps
+import ./fakes { Tape }
+import ./instrument { Instrument }
+import ./simulator/mass { Build }
+import ./simulator/site { Conditions, Site }
+import ./station { Recorder }
+
+with Recorder = Tape {}
+
+test "straight after centering, one pulse finds each period and damping to 2%" (seed: Int) {
+  var rng = random.new(seed)
+  builds = [Build.draw(edit rng), Build.draw(edit rng), Build.draw(edit rng)]
+  with Instrument = Site.with_builds(Conditions { seed, warming_degrees: 6.0 }, builds) {
+    var station = Station.new()
+    _ = clamps.unlock(edit station)
+    _ = centering.center(edit station)
+    start = station.now
+    for i, found in check(edit station) {
+      expect found.period.is_near(builds[i].period, 0.1)
+      expect found.damping.is_near(builds[i].damping, 0.014)
+    }
+
+    expect station.now - start == 1000
+  }
+}

@@ -1,0 +1,62 @@
+import random
+
+// The textbook's velocity, `seconds` after a push of one unit begins.
+fn step_velocity(period: F64, damping: F64, seconds: F64) -> F64 {
+  if seconds <= 0.0 { return 0.0 }
+  natural = tau / period
+  root = natural * (1.0 - damping * damping).abs().sqrt()
+  wave = if damping < 1.0 { (root * seconds).sin() } else { (root * seconds).sinh() }
+  natural * natural / root * (-damping * natural * seconds).exp() * wave
+}
+
+// The readings for a push of 2 V, with `extra` added to each.
+fn readings(period: F64, damping: F64, extra: fn(F64) -> F64) -> List<Counts> {
+  List.filled_by(1000, i => {
+    seconds = F64(i + 1) / 100.0
+    unit = step_velocity(period, damping, seconds) - step_velocity(period, damping, seconds - 5.0)
+    (200_000.0 * unit + extra(seconds)).round().to_int_clamped(-8_388_607, 8_388_607)
+  })
+}
+
+test "it finds the period and damping, from a ringing pendulum to a sluggish one" {
+  period = each(2.0, 4.6, 5.0, 6.5, 10.0)
+  damping = each(0.1, 0.42, 0.707, 0.99, 1.6)
+  found = fit(readings(period, damping, _ => 0.0))
+  expect found.period.is_near(period, period * 0.002)
+  expect found.damping.is_near(damping, damping * 0.002)
+  expect found.push_millivolts.is_near(2000.0, 10.0)
+}
+
+test "the last of the creep and a loud site move it by less than 2%" (seed: u8) {
+  var rng = random.new(seed)
+  found =
+    fit(readings(5.1, 0.68, seconds => 5000.0 * (-seconds / 5.0).exp() + 2000.0 * rng.normal()))
+  expect found.period.is_near(5.1, 0.051)
+  expect found.damping.is_near(0.68, 0.0136)
+  expect found.verdict() == :good
+}
+
+fn verdict_on(period: F64, damping: F64) -> Verdict {
+  fit(readings(period, damping, _ => 0.0)).verdict()
+}
+
+test verdict_on {
+  4.55, 0.61 => :good
+  5.45, 0.79 => :good
+  4.45, 0.7  => :out_of_range
+  5.55, 0.7  => :out_of_range
+  5.0, 0.59  => :out_of_range
+  5.0, 0.81  => :out_of_range
+}
+
+test "a coil that's weak or wired backward doesn't pass" {
+  divisor = each(2, -1)
+  velocities: List<Counts> = readings(5.0, 0.7, _ => 0.0).map(counts => counts / divisor)
+  expect fit(velocities).verdict() == :out_of_range
+}
+
+test "silence, or noise alone, is unclear" (seed: u8) {
+  var rng = random.new(seed)
+  expect fit(List.filled(1000, 0)).verdict() == :unclear
+  expect fit(List.filled_by(1000, _ => rng.between(-1000, 1000))).verdict() == :unclear
+}
