@@ -13,6 +13,7 @@ inline fn add_marks(edit out: List<u8>, marks: Marks) {
 
   if marks.motor { out.push('M') }
   if marks.pulse { out.push('P') }
+  if marks.shaking { out.push('S') }
   if marks.clipped { out.push('C') }
   if marks.out_of_service { out.push('X') }
 }

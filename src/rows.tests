@@ -18,6 +18,7 @@ fn plain_row(sample: Sample) -> Text {
   for (is_set, letter) in [
     (sample.marks.motor, "M"),
     (sample.marks.pulse, "P"),
+    (sample.marks.shaking, "S"),
     (sample.marks.clipped, "C"),
     (sample.marks.out_of_service, "X"),
   ] {

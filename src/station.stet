@@ -1,6 +1,7 @@
 // The only way to the instrument. Every drive goes through `Station.tick`, which records the sample
 // that it gives and marks its quality, so no motor or pulse can go unflagged.
 import ./channels { Channels }
+import ./detector { Detector }
 import ./instrument { Drive, Frame, Instrument, samples_per_second }
 
 // A motor moves a mass at up to 130,000 counts, and three make 225,000 on the vertical channel.
@@ -15,6 +16,7 @@ const ringing_tail = 35 * samples_per_second
 pub data Marks {
   motor: Bool = false,
   pulse: Bool = false,
+  shaking: Bool = false,
   clipped: Bool = false,
   out_of_service: Bool = false,
 }
@@ -30,6 +32,7 @@ pub port Recorder {
 pub type Station {
   pub readonly now: Size = 0,  // the number of the next sample
   pub readonly is_in_service: Bool = false,
+  detector: Detector = Detector.new(),
 
   // Each is the first sample that's clear of that mark.
   motor_until: Int = 0,
@@ -49,6 +52,8 @@ pub type Station {
 spec fn is_motor(drive: Drive) -> Bool { drive is not :idle and drive is not :coil }
 
 pub fn Station.new() -> Station { Station {} }
+
+pub fn Station.is_shaking(self) -> Bool { @detector.is_active() }
 
 // Samples are marked as out of service except between these two calls.
 pub fn Station.enter_service(edit self) { @is_in_service = true }
@@ -78,6 +83,7 @@ pub fn Station.tick(edit self, drive: Drive) -> Frame {
   }
 
   frame = Instrument.exchange(drive)
+  @detector.hear(frame, is_driven: drive is not :idle)
   number = @now
   @now += 1
   @drives = proof_only(@drives + [drive])
@@ -88,6 +94,7 @@ pub fn Station.tick(edit self, drive: Drive) -> Frame {
   marks = Marks {
     motor: number < @motor_until,
     pulse: number < @pulse_until,
+    shaking: @is_shaking(),
     clipped: number < @clipped_until,
     out_of_service: not @is_in_service,
   }

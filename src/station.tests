@@ -1,5 +1,6 @@
 import ./fakes { Tape, typical }
 import ./instrument { Axis }
+import ./simulator/ground { Shake }
 import ./simulator/mass { Build }
 import ./simulator/site { Conditions, Site }
 
@@ -30,6 +31,18 @@ test "each mark lasts from its cause to the end of its tail"
   expect changes(Recorder.samples, marks => marks.pulse) == [12_311, 15_812]
   expect changes(Recorder.samples, marks => marks.out_of_service) == [0, 310]
   expect changes(Recorder.samples, marks => marks.clipped) == []
+}
+
+test "samples are marked while the ground shakes" {
+  shakes = [Shake { start: 60s, length: 20s, strength: 50.0 }]
+  with Instrument = Site.with_builds(Conditions { shakes }, [typical; 3]) {
+    var station = Station.new()
+    station.hold(:open_clamps([true; 3]), 300)
+    station.hold(:idle, 12_000)
+  }
+
+  [on, off] = changes(Recorder.samples, marks => marks.shaking) else panic("expected one spell")
+  expect 6000 <= on < 6020 and 9000 <= off < 9400
 }
 
 test "one mass on its stop marks the sample as clipped" {
