@@ -1,8 +1,9 @@
 // Centers the three masses side by side, so that it takes no longer than centering one.
 import arrays
-import ./instrument { Masses, Millivolts, Step }
+import ./instrument { Masses, Millivolts, Step, axes_of }
+import ./journal { Journal }
 import ./search { Search }
-import ./settling
+import ./settling { Forecast }
 import ./station { Station }
 
 // A forecast from further away than this is checked by another.
@@ -13,31 +14,59 @@ const most_rounds = 14
 
 pub type Outcome = centered([Millivolts; 3]) | stuck(Masses)
 
-// Starts the three motors together, and turns each by its steps, with up positive.
-fn turn_motors(edit station: Station, steps: [Int; 3]) {
+// The steps are for each motor, with up positive.
+pub type Plan = turn([Int; 3]) | finish(Outcome)
+
+// One centering, which goes in rounds of a forecast and a move.
+pub type Centering { searches: [Search; 3], rounds: Int = 0 }
+
+pub fn Centering.new() -> Centering { Centering { searches: [Search.new(); 3] } }
+
+// A round in which the ground shook isn't held against the motors.
+pub fn Centering.plan(edit self, forecasts: [Forecast; 3], is_shaking: Bool) -> Plan {
+  var steps = [0; 3], off_center = [false; 3]
+  for i, forecast in forecasts {
+    steps[i] = @searches[i].next_steps(forecast.settled)
+    off_center[i] =
+      steps[i] != 0 or forecast.touched_stop or forecast.current.abs() > arrived_millivolts
+  }
+
+  if not off_center.has(true) {
+    return :finish(:centered(arrays.map(forecasts, forecast => forecast.settled)))
+  }
+
+  if not is_shaking { @rounds += 1 }
+  if @rounds >= most_rounds { :finish(:stuck(off_center)) } else { :turn(steps) }
+}
+
+fn step_after(done: Int, steps: Int) -> Step {
+  if done >= steps.abs() { :stay } else if steps > 0 { :up } else { :down }
+}
+
+// Starts the three motors together, and turns each by its steps.
+pub fn turn_motors(edit station: Station, steps: [Int; 3]) {
   for done in 0..max(steps[0].abs(), max(steps[1].abs(), steps[2].abs())) {
-    turns =
-      arrays.map(steps, n => if done >= n.abs() { Step.stay } else if n > 0 { :up } else { :down })
-    _ = station.tick(:motors(turns))
+    _ = station.tick(:motors(arrays.map(steps, count => step_after(done, count))))
   }
 }
 
-pub fn center(edit station: Station) -> Outcome {
-  var searches = [Search.new(); 3], rounds = 0
+// The first centering at a site, which doesn't wait for calm, since the team is waiting for it.
+// Returns none if the ground is still shaking too much at `deadline`.
+pub fn center_at_once(edit station: Station, deadline: Size) -> Outcome? {
+  var centering = Centering.new()
   loop {
     forecasts = settling.forecast(edit station)
-    var steps = [0; 3], off_center = [false; 3]
-    for i, forecast in forecasts {
-      steps[i] = searches[i].next_steps(forecast.settled)
-      off_center[i] = steps[i] != 0 or forecast.current.abs() > arrived_millivolts
+    match centering.plan(forecasts, station.is_shaking()) {
+      :finish(outcome) => return outcome
+      :turn(_) if station.is_shaking() and station.now >= deadline => return none
+      :turn(steps) => turn_motors(edit station, steps)
     }
+  }
+}
 
-    if not off_center.has(true) {
-      return :centered(arrays.map(forecasts, forecast => forecast.settled))
-    }
-
-    rounds += 1
-    if rounds == most_rounds { return :stuck(off_center) }
-    turn_motors(edit station, steps)
+pub fn report(now: Size, outcome: Outcome) {
+  match outcome {
+    :centered(positions) => Journal.note(now, :centered(positions))
+    :stuck(masses) => for axis in axes_of(masses) { Journal.note(now, :not_centered(axis)) }
   }
 }

@@ -13,6 +13,10 @@ fn unlocked() -> Station {
   station
 }
 
+fn center(edit station: Station) -> Outcome {
+  center_at_once(edit station, 60_000) else panic("the ground is calm")
+}
+
 // A minute later, the creep is over. The day's warmth may have moved a mass by 10 mV meanwhile.
 test "the masses settle where it says, within 2 minutes at any site" (seed: Int) {
   with Instrument = Site.new(Conditions { seed }) {

@@ -8,6 +8,8 @@ pub type Event =
   | centered([Millivolts; 3])
   | not_centered(Axis)
   | tested(Axis, Response)
+  | testing_again
+  | too_shaky
   | recording
   | locking
   | not_locked(Axis)
@@ -34,6 +36,8 @@ fn Event.text(self) -> Text {
     :centered([u, v, w]) => "centered: U {u} mV, V {v} mV, W {w} mV"
     :not_centered(axis) => "FAULT: {axis.label} couldn't be centered"
     :tested(axis, found) => describe_response(axis, found)
+    :testing_again => "the test pulse didn't pass, and will be repeated in calm"
+    :too_shaky => "FAULT: the ground shook too much to finish the setup"
     :recording => "setup is finished, recording"
     :locking => "locking"
     :not_locked(axis) => "DO NOT CARRY: {axis.label} isn't confirmed locked"

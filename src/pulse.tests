@@ -15,13 +15,10 @@ test "straight after centering, one pulse finds each period and damping to 2%" (
   with Instrument = Site.with_builds(Conditions { seed, warming_degrees: 6.0 }, builds) {
     var station = Station.new()
     _ = clamps.unlock(edit station)
-    _ = centering.center(edit station)
-    start = station.now
-    for i, found in check(edit station) {
+    expect centering.center_at_once(edit station, 60_000) is some(:centered(_))
+    for i, found in measure(edit station) {
       expect found.period.is_near(builds[i].period, 0.1)
       expect found.damping.is_near(builds[i].damping, 0.014)
     }
-
-    expect station.now - start == 1000
   }
 }

@@ -55,10 +55,16 @@ pub fn Search.next_steps(edit self, settled: Millivolts) -> Int {
   goes_up = settled < 0
   reverses = @was_going_up == not goes_up
   @far_end = @narrowed(distance, has_crossed: reverses)
+
+  // The weakest motor reaches the center by the longest stride, and none does before the shortest.
+  // So a far end that shaking made up can't stall the search.
+  longest = distance.ceil_div(least_millivolts_per_step)
+  shortest = distance.ceil_div(most_millivolts_per_step)
   stride: Stride = if @far_end is some(far_end) {
-    (far_end.stride * distance).ceil_div(distance + far_end.distance)  // by false position
+    false_position = (far_end.stride * distance).ceil_div(distance + far_end.distance)
+    false_position.clamp(shortest, longest)
   } else {
-    distance.ceil_div(least_millivolts_per_step)  // Even the weakest motor reaches the center.
+    longest
   }
 
   @was_going_up = goes_up

@@ -19,6 +19,15 @@ test "a bracket that no longer holds the center is dropped" {
   expect search.next_steps(-2100) == 300 + 5
 }
 
+test "a far end that was only noise doesn't stall it" {
+  var search = Search.new()
+  _ = search.next_steps(9000)
+  _ = search.next_steps(-9000)
+  _ = search.next_steps(260)
+  _ = search.next_steps(-9000)
+  expect search.next_steps(260) <= -(20 + 5 + 12)
+}
+
 test "a mass that drifts off after it was centered gets a new bracket" {
   var search = Search.new()
   _ = search.next_steps(7000)

@@ -12,7 +12,8 @@ pub data Window { mean: Millivolts, touched_stop: Bool = false }
 
 pub data Forecast {
   current: Millivolts,
-  settled: Millivolts,  // at a stop, if the mass would go beyond it
+  settled: Millivolts,         // at a stop, if the mass would go beyond it
+  touched_stop: Bool = false,  // A mass that bounces between its stops only seems centered.
 }
 
 // Creep is exponential, so each change from one window to the next is the same fraction of the one
@@ -21,7 +22,9 @@ pub fn predict(windows: [Window; 3]) -> Forecast {
   current = windows[2].mean
 
   // A stop cuts the curve off. This is still on the right side, which is all that a bracket needs.
-  if windows.any(window => window.touched_stop) { return Forecast { current, settled: current } }
+  if windows.any(window => window.touched_stop) {
+    return Forecast { current, settled: current, touched_stop: true }
+  }
 
   first_change = windows[1].mean - windows[0].mean
   change = current - windows[1].mean

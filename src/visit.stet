@@ -1,42 +1,14 @@
 // One visit to a site, from unlocking the masses to locking them again.
-import ./centering
 import ./clamps
-import ./instrument { Axis, Instrument, axes_of, samples_per_second }
+import ./instrument { Instrument, axes_of, samples_per_second }
 import ./journal { Journal }
-import ./pulse
+import ./setup
 import ./station { Recorder, Station }
 
 pub type Outcome =
   | sound   // The masses are locked, and nothing went wrong.
   | faulty  // The masses are locked, but something went wrong before that.
   | not_locked
-
-// Returns false if there was a fault.
-fn report_centering(now: Size, outcome: centering.Outcome) -> Bool {
-  match outcome {
-    :centered(positions) => Journal.note(now, :centered(positions))
-    :stuck(masses) => for axis in axes_of(masses) { Journal.note(now, :not_centered(axis)) }
-  }
-
-  outcome is not :stuck(_)
-}
-
-// Returns whether the instrument is fit to record.
-fn set_up(edit station: Station) -> Bool {
-  still_locked = axes_of(clamps.unlock(edit station))
-  for axis in still_locked { Journal.note(station.now, :still_locked(axis)) }
-  if not still_locked.is_empty() { return false }
-  Journal.note(station.now, :unlocked)
-  outcome = centering.center(edit station)
-  if not report_centering(station.now, outcome) { return false }
-
-  responses = pulse.check(edit station)
-  for axis in Axis.all {
-    Journal.note(station.now, :tested(axis, responses[Int(axis)]))
-  }
-
-  pulse.are_good(responses)
-}
 
 // Records for `samples`, or until the recorder fails.
 fn record(edit station: Station, samples: Size) {
@@ -70,7 +42,7 @@ pub fn run(samples: Size) -> Outcome {
   claim never uses Recorder.write except [Station.tick]
 
   var station = Station.new()
-  is_sound = set_up(edit station)
+  is_sound = setup.run(edit station)
   if is_sound { record(edit station, samples) }
 
   Journal.note(station.now, :locking)

@@ -2,6 +2,7 @@ import ./fakes { Diary, Tape }
 import ./instrument { Axis }
 import ./journal { Event }
 import ./response { Verdict }
+import ./simulator/ground { Shake }
 import ./simulator/mass { Fault }
 import ./simulator/site { Conditions, Site }
 
@@ -39,6 +40,37 @@ test "a mass with a bad response ends the visit" {
     .filter_map(event => if event is :tested(_, found) { found.verdict() } else { none })
   expect verdicts == [:good, verdict, :good]
   expect not Journal.events().has(:recording)
+}
+
+test "the first centering doesn't wait for shaking to end" {
+  shakes = [Shake { start: 0s, length: 1h, strength: 15.0 }]
+  with Instrument = Site.new(Conditions { shakes }) { _ = run(0) }
+  (now, event) = Journal.entries[1]
+  expect event is :centered(_) and now < 12_000
+  expect Recorder.samples[now - 1].marks.shaking
+}
+
+test "shaking during the setup isn't blamed on the instrument" (seed: Int, start: u8) {
+  strength = each(5.0, 20.0, 300.0, 1e5)
+  shakes = [Shake { start: 1s * Int(start % 80), length: 5m, strength }]
+  with Instrument = Site.new(Conditions { seed, shakes }) { expect run(0) == :sound }
+}
+
+// The first was stalled by a false bracket, and the second was taken for centered as it bounced.
+test "two sites at which shaking once was blamed on the instrument" {
+  (seed, shake) = each(
+    (27, Shake { start: 35s, length: 10s, strength: 2228.0 }),
+    (12_799, Shake { start: 0s, length: 5m, strength: 1e5 }),
+  )
+  conditions = Conditions { seed, warming_degrees: each(0.0, 6.0), shakes: [shake] }
+  with Instrument = Site.new(conditions) { expect run(0) == :sound }
+}
+
+test "after half an hour of violent shaking, it gives up and locks" {
+  shakes = [Shake { start: each(0s, 58s), length: 2h, strength: 1e5 }]
+  with Instrument = Site.new(Conditions { shakes }) { expect run(1000) == :faulty }
+  expect Journal.events().last_items(3) == [:too_shaky, :locking, :ready_to_carry]
+  expect 180_000 <= Recorder.samples.size < 186_000
 }
 
 test "an instrument with a loose mass isn't ready to carry" {

@@ -1,0 +1,47 @@
+// Gets the instrument ready to record: it unlocks the masses, centers them and tests them.
+import ./centering
+import ./clamps
+import ./instrument { Axis, axes_of, samples_per_second }
+import ./journal { Journal }
+import ./pulse
+import ./station { Station }
+
+// A try that shaking has spoiled is made again, but only until this long after arrival.
+const deadline = 30 * 60 * samples_per_second
+
+// The detector is deaf while the coil is on, so one bad result in calm doesn't condemn a mass.
+const most_calm_pulses = 3
+
+// Returns whether the instrument is fit to record. If it isn't, the journal says why.
+pub fn run(edit station: Station) -> Bool {
+  still_locked = axes_of(clamps.unlock(edit station))
+  for axis in still_locked { Journal.note(station.now, :still_locked(axis)) }
+  if not still_locked.is_empty() { return false }
+  Journal.note(station.now, :unlocked)
+
+  // Each pulse follows a centering, since the masses drift during a wait for calm.
+  var calm_pulses = 0
+  loop {
+    outcome = centering.center_at_once(edit station, deadline) else break
+    centering.report(station.now, outcome)
+    if outcome is :stuck(_) { return false }
+
+    responses = pulse.measure(edit station)
+    is_good = responses.all(found => found.verdict() is :good)
+    if not station.is_shaking() { calm_pulses += 1 }
+    if is_good or calm_pulses == most_calm_pulses {
+      for axis in Axis.all {
+        Journal.note(station.now, :tested(axis, responses[Int(axis)]))
+      }
+
+      return is_good
+    }
+
+    Journal.note(station.now, :testing_again)
+    while station.is_shaking() and station.now < deadline { _ = station.listen() }
+    if station.is_shaking() { break }
+  }
+
+  Journal.note(station.now, :too_shaky)
+  false
+}
