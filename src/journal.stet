@@ -11,6 +11,8 @@ pub type Event =
   | testing_again
   | too_shaky
   | recording
+  | drifted([Millivolts; 3])
+  | postponed
   | locking
   | not_locked(Axis)
   | ready_to_carry
@@ -39,6 +41,8 @@ fn Event.text(self) -> Text {
     :testing_again => "the test pulse didn't pass, and will be repeated in calm"
     :too_shaky => "FAULT: the ground shook too much to finish the setup"
     :recording => "setup is finished, recording"
+    :drifted([u, v, w]) => "routine centering, from U {u} mV, V {v} mV, W {w} mV"
+    :postponed => "routine centering is postponed while the ground shakes"
     :locking => "locking"
     :not_locked(axis) => "DO NOT CARRY: {axis.label} isn't confirmed locked"
     :ready_to_carry => "all three masses are confirmed locked: ready to carry"

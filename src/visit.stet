@@ -1,7 +1,8 @@
 // One visit to a site, from unlocking the masses to locking them again.
 import ./clamps
-import ./instrument { Instrument, axes_of, samples_per_second }
+import ./instrument { Instrument, axes_of }
 import ./journal { Journal }
+import ./routine
 import ./setup
 import ./station { Recorder, Station }
 
@@ -10,16 +11,14 @@ pub type Outcome =
   | faulty  // The masses are locked, but something went wrong before that.
   | not_locked
 
-// Records for `samples`, or until the recorder fails.
-fn record(edit station: Station, samples: Size) {
+// Returns false if there was a fault.
+fn work(edit station: Station, samples: Size) -> Bool {
+  if not setup.run(edit station) { return false }
   Journal.note(station.now, :recording)
   station.enter_service()
-  end = station.now + samples
-  while station.now < end and not Recorder.has_failed() {
-    for _ in 0..min(end - station.now, samples_per_second) { _ = station.listen() }
-  }
-
+  is_sound = routine.record(edit station, samples)
   station.leave_service()
+  is_sound
 }
 
 // Sets the instrument up, records for `samples`, and locks it.
@@ -42,8 +41,7 @@ pub fn run(samples: Size) -> Outcome {
   claim never uses Recorder.write except [Station.tick]
 
   var station = Station.new()
-  is_sound = setup.run(edit station)
-  if is_sound { record(edit station, samples) }
+  is_sound = work(edit station, samples)
 
   Journal.note(station.now, :locking)
   loose = clamps.lock(edit station)

@@ -1,0 +1,63 @@
+// Records at a site, and centers the masses again when they've drifted, but only in calm.
+import arrays
+import ./centering { Centering }
+import ./instrument { Instrument, samples_per_second }
+import ./journal { Journal }
+import ./settling { Forecast }
+import ./station { Recorder, Station }
+
+const drift_limit_millivolts = 2000
+
+// A round is a forecast and a move, which take at most 9 s and 15 s.
+const longest_round = 24 * samples_per_second
+
+// Each try spoils some minutes of samples, so a stuck motor isn't tried again at once.
+const rest_after_failure = 30 * 60 * samples_per_second
+
+fn has_drifted(forecasts: [Forecast; 3]) -> Bool {
+  forecasts.any(forecast => forecast.current.abs() > drift_limit_millivolts)
+}
+
+// Records for `samples`, or until the recorder fails. Returns false if a centering failed.
+pub fn record(edit station: Station, samples: Size) -> Bool {
+  // No move starts while the detector is active, and nothing else drives the instrument.
+  claim before centering.turn_motors(at_start, _) { not at_start.is_shaking() }
+  claim never uses Instrument except [centering.turn_motors, Station.listen]
+
+  end = station.now + samples
+  var under_way: Centering? = none, is_postponed = false, rest_until = 0, is_sound = true
+  while end - station.now >= longest_round {
+    if Recorder.has_failed() { return is_sound }
+    forecasts = settling.forecast(edit station)
+    if under_way is none and (station.now < rest_until or not has_drifted(forecasts)) { continue }
+
+    if station.is_shaking() {
+      if not is_postponed { Journal.note(station.now, :postponed) }
+      is_postponed = true
+      continue
+    }
+
+    is_postponed = false
+    if under_way is none {
+      Journal.note(station.now, :drifted(arrays.map(forecasts, f => f.current)))
+    }
+
+    var current = under_way.take() else Centering.new()
+    match current.plan(forecasts, is_shaking: false) {
+      :turn(steps) => {
+        centering.turn_motors(edit station, steps)
+        under_way = current
+      }
+      :finish(outcome) => {
+        centering.report(station.now, outcome)
+        if outcome is :stuck(_) {
+          is_sound = false
+          rest_until = station.now + rest_after_failure
+        }
+      }
+    }
+  }
+
+  while station.now < end { _ = station.listen() }
+  is_sound
+}

@@ -1,0 +1,100 @@
+import ./clamps
+import ./fakes { Diary, Tape, typical }
+import ./instrument { Axis, Drive, Frame }
+import ./simulator/ground { Shake }
+import ./simulator/mass { Build, Fault }
+import ./simulator/site { Conditions, Site }
+
+with Recorder = Tape {}, Journal = Diary {}
+
+// Keeps the number of each sample at which the adjustment motors start.
+type Watched { site: Site, now: Size = 0, was_turning: Bool = false, starts: List<Size> = [] }
+
+Watched is Instrument {
+  fn exchange(edit self, drive: Drive) -> Frame {
+    if drive is :motors(_) and not @was_turning { @starts.push(@now) }
+    @was_turning = drive is :motors(_)
+    @now += 1
+    @site.advance(drive)
+  }
+}
+
+// At a site that's 20° warmer, U drifts past 2 V a little before the ninth minute.
+fn drifting(shakes: List<Shake> = [], faults: List<(Axis, Fault)> = []) -> Watched {
+  builds = [Build { ..typical, millivolts_per_degree: 500.0 }, typical, typical]
+  conditions = Conditions { warming_degrees: 20.0, shakes, faults }
+  Watched { site: Site.with_builds(conditions, builds) }
+}
+
+fn record_for(length: Duration) -> Bool {
+  var station = Station.new()
+  _ = clamps.unlock(edit station)
+  record(edit station, instrument.samples_in(length))
+}
+
+test "a mass that drifts is centered again" with Instrument = drifting() {
+  expect record_for(12m)
+  [:drifted(before), :centered(after)] = Journal.events()[..] else panic("other events")
+  expect 2000 < before[0] < 2050 and after[0].abs() <= 200
+  expect 48_000 < Instrument.starts[0] < 58_000
+}
+
+test "centering is postponed until the shaking is over"
+    with Instrument = drifting([Shake { start: 7m, length: 4m, strength: 30.0 }]) {
+  expect record_for(13m)
+  expect Journal.events()[..] is [:postponed, :drifted(_), :centered(_)]
+  expect 67_000 < Instrument.starts[0] < 68_500
+}
+
+test "a centering that's under way pauses for shaking" {
+  first_start = with Instrument = drifting() {
+    _ = record_for(12m)
+    Instrument.starts[0]
+  }
+
+  Journal.entries.clear()
+  with Instrument =
+      drifting([Shake { start: 10ms * (first_start + 100), length: 1m, strength: 30.0 }]) {
+    expect record_for(13m)
+    expect Journal.events()[..] is [:drifted(_), :postponed, :centered(_)]
+    expect Instrument.starts[0] == first_start and Instrument.starts[1] > first_start + 7100
+  }
+}
+
+// This asks the ground and not the detector, which is given a second to notice.
+test "no move starts while the ground is shaking" (spells: [(u8, u8); 4]) {
+  shakes = spells.map(((start, length)) => Shake {
+    start: 8m + 1s * Int(start),
+    length: 1s * Int(length % 40),
+    strength: 10.0,
+  })
+
+  with Instrument = drifting(shakes) {
+    expect record_for(15m)
+    expect not Instrument.starts.is_empty()
+    for start in Instrument.starts {
+      expect not Recorder.samples[start].marks.shaking
+      time = 10ms * start
+      expect not shakes.any(shake => shake.start + 1s <= time < shake.start + shake.length)
+    }
+  }
+}
+
+test "the recording ends on time, even while it's centering or waiting to" {
+  length = each(8m, 9m, 550s, 560s, 570s, 10m)
+  shakes: List<Shake> = if each(false, true) {
+    [Shake { start: 7m, length: 1h, strength: 99.0 }]
+  } else {
+    []
+  }
+
+  with Instrument = drifting(shakes) { expect record_for(length) }
+  expect Recorder.samples.size == 301 + instrument.samples_in(length)
+}
+
+test "a jammed motor is reported, and left for half an hour while the recording goes on"
+    with Instrument = drifting(faults: [(:u, :jammed_motor)]) {
+  expect not record_for(48m)
+  expect Journal.events()[..] is [:drifted(_), :not_centered(:u), :drifted(_), :not_centered(:u)]
+  expect 180_000 <= Journal.entries[2].0 - Journal.entries[1].0 < 181_000
+}
