@@ -82,6 +82,8 @@ pub fn Station.tick(edit self, drive: Drive) -> Frame {
     }
   }
 
+  claim before Recorder.write(sample) { sample.marks.out_of_service != old @is_in_service }
+
   frame = Instrument.exchange(drive)
   @detector.hear(frame, is_driven: drive is not :idle)
   number = @now

@@ -1,4 +1,5 @@
 // One visit to a site, from unlocking the masses to locking them again.
+import ./centering
 import ./clamps
 import ./instrument { Instrument, axes_of }
 import ./journal { Journal }
@@ -34,6 +35,13 @@ pub fn run(samples: Size) -> Outcome {
 
   // However the visit went, it ends by locking.
   claim clamps.lock called
+
+  // It goes into service only after a good setup, and from then on no move starts while the
+  // shaking detector is active.
+  claim before Station.enter_service(_) { last setup.run returned true }
+  claim before centering.turn_motors(at_start, _) {
+    not Station.enter_service called or not at_start.is_shaking()
+  }
 
   // One station sees every drive, so its marks leave none out.
   claim Station.new.calls.size == 1

@@ -1,9 +1,12 @@
+import arrays
+import random
 import ./fakes { Diary, Tape }
-import ./instrument { Axis }
+import ./instrument { Axis, Drive, all_masses }
+import ./channels
 import ./journal { Event }
 import ./response { Verdict }
 import ./simulator/ground { Shake }
-import ./simulator/mass { Fault }
+import ./simulator/mass { Build, Fault }
 import ./simulator/site { Conditions, Site }
 
 with Recorder = Tape {}, Journal = Diary {}
@@ -87,4 +90,31 @@ test "when the recorder fails, the masses are locked early"
   _ = run(1_000_000)
   expect Recorder.samples.count(sample => not sample.marks.out_of_service) < 21_000
   expect Journal.events().last() == :ready_to_carry
+}
+
+// This doesn't ask when a motor ran or how long a mark lasts. It compares the output with that of a
+// twin on the same ground, which arrives centered and is never touched once it's unlocked.
+test "a sample with no motor or pulse mark is what an untouched twin recorded" (seed: Int) {
+  set_time_limit(120s)
+  var rng = random.new(seed)
+  builds = [Build.draw(edit rng), Build.draw(edit rng), Build.draw(edit rng)]
+  shakes = [Shake { start: 1s * rng.below(900), length: 1m, strength: 40.0 }]
+  conditions = Conditions { seed, warming_degrees: 40.0, shakes }
+  with Instrument = Site.with_builds(conditions, builds) { expect run(90_000) == :sound }
+  expect Journal.events().any(event => event is :drifted(_))
+
+  var twin = Site.with_builds(conditions, arrays.map(builds, build => Build {
+    ..build,
+    offset_millivolts: 0.0,
+  }))
+
+  var compared = 0, differing = 0
+  for sample in Recorder.samples {
+    frame = twin.advance(if sample.number < 300 { :open_clamps(all_masses) } else { Drive.idle })
+    if sample.marks.motor or sample.marks.pulse { continue }
+    compared += 1
+    differing += Int(fakes.differ(sample.channels, channels.from_frame(frame)))
+  }
+
+  expect compared > 30_000 and differing == 0
 }
