@@ -24,6 +24,19 @@ test "the exit code says whether there was a fault, and whether it can be carrie
   })
 }
 
+test "the journal says what's wrong with which mass" with scenarios {
+  (arguments, message) = each(
+    ("--fault u jammed-motor", "FAULT: U couldn't be centered\n"),
+    ("--fault v dead-coil", "FAULT: V gave no clear response to the test pulse\n"),
+    ("--fault w soft-spring", "FAULT: W's response is out of range: period 5.9"),
+  )
+  with_tool(() => {
+    visit = run_command(arguments)
+    expect visit.exit_code == 1 and visit.stderr.contains(message)
+    expect visit.stderr.ends_with("ready to carry\n")
+  })
+}
+
 test "a wrong option unlocks nothing" with scenarios {
   with_tool(() => {
     for arguments in [

@@ -1,0 +1,32 @@
+#!/bin/sh
+# Runs the built program, $PROGRAM, for a whole day at a site, and with an output that fails.
+set -eu
+
+# The second shake covers the time when the masses first need centering.
+"$PROGRAM" --record 24h --shake 10m 1m 200 --shake 50m 10m 40 2> journal | awk -F, '
+  NR == 1 { next }
+  NF != 7 || $3 != $5 || $3 != $7 { print "the channels have different marks: " $0; exit 1 }
+  $3 ~ /M/ && $3 !~ /X/ && before !~ /M/ && before ~ /S/ { print "a move in shaking: " $0; exit 1 }
+  $3 !~ /X/ { in_service++ }
+  $3 == "-" { clean++ }
+  { before = $3 }
+  END {
+    if (in_service != 8640000 || clean < 0.98 * in_service) {
+      print in_service " samples in service, and " clean " clean"
+      exit 1
+    }
+  }'
+
+grep -q '^0:5.:..  routine centering is postponed' journal
+grep -q '^1:00:..  routine centering, from' journal
+test "$(grep -c FAULT journal)" = 0
+tail -n 1 journal | grep -q 'ready to carry$'
+
+# With a full disk, it stops early, locks the masses and says that the output is incomplete.
+if [ -w /dev/full ]; then
+  code=0
+  "$PROGRAM" --record 24h > /dev/full 2> journal || code=$?
+  test "$code" = 1
+  grep -q '^0:0.:..  .*ready to carry$' journal
+  grep -q 'the output is incomplete' journal
+fi
