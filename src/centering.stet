@@ -1,10 +1,10 @@
 // Centers the three masses side by side, so that it takes no longer than centering one.
-import arrays
 import ./instrument { Masses, Millivolts, Step, axes_of }
 import ./journal { Journal }
 import ./search { Search }
 import ./settling { Forecast }
 import ./station { Station }
+import ./triples
 
 // A forecast from further away than this is checked by another.
 const arrived_millivolts = 500
@@ -32,7 +32,7 @@ pub fn Centering.plan(edit self, forecasts: [Forecast; 3], is_shaking: Bool) -> 
   }
 
   if not off_center.has(true) {
-    return :finish(:centered(arrays.map(forecasts, forecast => forecast.settled)))
+    return :finish(:centered(triples.map(forecasts, forecast => forecast.settled)))
   }
 
   if not is_shaking { @rounds += 1 }
@@ -46,7 +46,7 @@ fn step_after(done: Int, steps: Int) -> Step {
 // Starts the three motors together, and turns each by its steps.
 pub fn turn_motors(edit station: Station, steps: [Int; 3]) {
   for done in 0..max(steps[0].abs(), max(steps[1].abs(), steps[2].abs())) {
-    _ = station.tick(:motors(arrays.map(steps, count => step_after(done, count))))
+    _ = station.tick(:motors(triples.map(steps, count => step_after(done, count))))
   }
 }
 

@@ -1,8 +1,8 @@
-import arrays
 import ./instrument { Counts, Reading, full_scale }
+import ./triples
 
 fn of_counts(u: Counts, v: Counts, w: Counts) -> Channels {
-  from_frame(arrays.map([u, v, w], velocity => Reading {
+  from_frame(triples.map([u, v, w], velocity => Reading {
     velocity,
     position: 0,
     is_switch_closed: false,

@@ -1,7 +1,7 @@
 // Unlocks the masses, and locks them for the next move.
-import arrays
 import ./instrument { Instrument, Masses, Reading, all_masses, samples_per_second }
 import ./station { Station }
+import ./triples
 
 const stroke_samples = 3 * samples_per_second
 const confirming_samples = samples_per_second
@@ -16,7 +16,7 @@ const held_counts = 50
 // Opens the clamps, and returns the masses that are still locked.
 pub fn unlock(edit station: Station) -> Masses {
   station.hold(:open_clamps(all_masses), stroke_samples)
-  arrays.map(station.listen(), reading => reading.is_switch_closed)
+  triples.map(station.listen(), reading => reading.is_switch_closed)
 }
 
 fn is_held(reading: Reading) -> Bool {

@@ -1,4 +1,3 @@
-import arrays
 import ./fakes { Tape, typical }
 import ./instrument { Axis }
 import ./simulator/mass { Fault }
@@ -9,7 +8,7 @@ with Recorder = Tape {}
 
 const no_masses: Masses = [false; 3]
 
-fn only(axis: Axis) -> Masses { arrays.map(Axis.all, other => other == axis) }
+fn only(axis: Axis) -> Masses { triples.map(Axis.all, other => other == axis) }
 
 test "the masses are unlocked and locked again, though some clamps catch" {
   var retried = 0

@@ -1,8 +1,8 @@
 // Checks the masses' response with the test coil.
-import arrays
 import ./instrument { Counts }
 import ./response { Response, pulse_samples, reading_count }
 import ./station { Station }
+import ./triples
 
 // Pushes all three masses at once, and takes 10 seconds.
 pub fn measure(edit station: Station) -> [Response; 3] {
@@ -12,5 +12,5 @@ pub fn measure(edit station: Station) -> [Response; 3] {
     for i in 0..3 { velocities[i].push(frame[i].velocity) }
   }
 
-  arrays.map([0, 1, 2], i => response.fit(velocities[i]))
+  triples.map([0, 1, 2], i => response.fit(velocities[i]))
 }

@@ -1,10 +1,10 @@
 // Records at a site, and centers the masses again when they've drifted, but only in calm.
-import arrays
 import ./centering { Centering }
 import ./instrument { Instrument, samples_per_second }
 import ./journal { Journal }
 import ./settling { Forecast }
 import ./station { Recorder, Station }
+import ./triples
 
 const drift_limit_millivolts = 2000
 
@@ -39,7 +39,7 @@ pub fn record(edit station: Station, samples: Size) -> Bool {
 
     is_postponed = false
     if under_way is none {
-      Journal.note(station.now, :drifted(arrays.map(forecasts, f => f.current)))
+      Journal.note(station.now, :drifted(triples.map(forecasts, f => f.current)))
     }
 
     var current = under_way.take() else Centering.new()

@@ -1,7 +1,7 @@
 // Predicts where the masses will settle, long before their springs have stopped creeping.
-import arrays
 import ./instrument { Millivolts, samples_per_second, stop_millivolts }
 import ./station { Station }
+import ./triples
 
 // The pendulum's own swing has to die down first, so that only the creep is left.
 const swing_samples = 3 * samples_per_second
@@ -50,7 +50,7 @@ pub fn average(edit station: Station, samples: Size) -> [Window; 3] {
     }
   }
 
-  arrays.map([0, 1, 2], i => Window { mean: sums[i] / samples, touched_stop: touched_stop[i] })
+  triples.map([0, 1, 2], i => Window { mean: sums[i] / samples, touched_stop: touched_stop[i] })
 }
 
 // Watches the masses for 9 seconds.
@@ -59,5 +59,5 @@ pub fn forecast(edit station: Station) -> [Forecast; 3] {
   first = average(edit station, window_samples)
   second = average(edit station, window_samples)
   third = average(edit station, window_samples)
-  arrays.map([0, 1, 2], i => predict([first[i], second[i], third[i]]))
+  triples.map([0, 1, 2], i => predict([first[i], second[i], third[i]]))
 }

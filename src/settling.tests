@@ -5,7 +5,7 @@ import ./simulator/site { Conditions, Site }
 import ./station { Recorder }
 
 fn settles_at(first: Millivolts, second: Millivolts, third: Millivolts) -> Int {
-  predict(arrays.map([first, second, third], mean => Window { mean })).settled
+  predict(triples.map([first, second, third], mean => Window { mean })).settled
 }
 
 test settles_at {
@@ -34,7 +34,7 @@ test "a forecast is the same on either side" (a: Millivolts, b: Millivolts, c: M
 
 test "nine seconds after a long move, it's within a tenth of the way that's left"
     with Recorder = Tape {} {
-  builds = arrays.map([5.0, 6.5, 8.0], creep_seconds => Build { ..typical, creep_seconds })
+  builds = triples.map([5.0, 6.5, 8.0], creep_seconds => Build { ..typical, creep_seconds })
   with Instrument = Site.with_builds(Conditions { seed: each(0..10) }, builds) {
     var station = Station.new()
     station.hold(:open_clamps(all_masses), 300)

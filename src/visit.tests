@@ -1,4 +1,3 @@
-import arrays
 import random
 import ./fakes { Diary, Tape }
 import ./instrument { Axis, Drive, all_masses }
@@ -8,6 +7,7 @@ import ./response { Verdict }
 import ./simulator/ground { Shake }
 import ./simulator/mass { Build, Fault }
 import ./simulator/site { Conditions, Site }
+import ./triples
 
 with Recorder = Tape {}, Journal = Diary {}
 
@@ -103,7 +103,7 @@ test "a sample with no motor or pulse mark is what an untouched twin recorded" (
   with Instrument = Site.with_builds(conditions, builds) { expect run(90_000) == :sound }
   expect Journal.events().any(event => event is :drifted(_))
 
-  var twin = Site.with_builds(conditions, arrays.map(builds, build => Build {
+  var twin = Site.with_builds(conditions, triples.map(builds, build => Build {
     ..build,
     offset_millivolts: 0.0,
   }))

@@ -1,7 +1,7 @@
 // The ground at a site: a city's hum in the bedrock, and soft soil that rings above it.
-import arrays
 import random
 import ../instrument { samples_in, samples_per_second }
+import ../triples
 import ./oscillator { Oscillator }
 
 pub const step_seconds = 1.0 / F64(samples_per_second)
@@ -30,7 +30,7 @@ pub fn uniform(edit rng: random.Rng, low: F64, high: F64) -> F64 {
 // Cuts one random word into three numbers from -1 to 1, which is quicker than three draws.
 pub fn three_noises(edit rng: random.Rng) -> [F64; 3] {
   word = rng.next()
-  arrays.map([0, 21, 42], shift => F64(Int((word >> shift) & 0x1f_ffff)) / 1_048_575.5 - 1.0)
+  triples.map([0, 21, 42], shift => F64(Int((word >> shift) & 0x1f_ffff)) / 1_048_575.5 - 1.0)
 }
 
 pub fn Ground.new(take rng: random.Rng, shakes: List<Shake>) -> Ground {

@@ -1,5 +1,4 @@
 // One pendulum, with its spring, motor, clamp, test coil and sensors. Lengths are in nanometers.
-import arrays
 import math { tau }
 import random
 import ../instrument { Axis, Drive, Reading, Step, full_scale, stop_millivolts }
@@ -60,7 +59,7 @@ pub data Surroundings {
 pub type Mass {
   axis: Axis,
   build: Build,
-  faults: [Bool; 7],  // by the fault's position
+  faults: List<Bool>,  // by the fault's position
   rng: random.Rng,
   pendulum: Oscillator,
   compliance: F64,  // the displacement that a steady unit of acceleration gives
@@ -78,7 +77,7 @@ pub fn Mass.new(axis: Axis, build: Build, faults: [Fault], take rng: random.Rng)
   Mass {
     axis,
     build,
-    faults: arrays.map(Fault.all, fault => faults.has(fault)),
+    faults: Fault.all.map(fault => faults.has(fault)),
     rng,
     pendulum: Oscillator.new(period, damping, step_seconds),
     compliance: (period / tau).powi(2),

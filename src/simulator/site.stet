@@ -1,8 +1,8 @@
 // The simulated instrument, standing at a site.
-import arrays
 import math { tau }
 import random
 import ../instrument { Axis, Drive, Frame, Instrument, samples_per_second }
+import ../triples
 import ./ground { Ground, Motion, Shake, step_seconds, three_noises, uniform }
 import ./mass { Build, Fault, Mass, Surroundings }
 
@@ -43,7 +43,7 @@ pub fn Site.with_builds(conditions: Conditions, builds: [Build; 3]) -> Site {
   seed = conditions.seed
   var noise = random.stream(seed, 1)
   time_of_day = uniform(edit noise, 0.0, tau)
-  masses = arrays.map(Axis.all, axis => {
+  masses = triples.map(Axis.all, axis => {
     faults = conditions.faults.filter(fault => fault.0 == axis).map(fault => fault.1)
     Mass.new(axis, builds[Int(axis)], faults, random.stream(seed, 4 + Int(axis)))
   })
@@ -75,7 +75,7 @@ fn Site.advance_temperature(edit self) {
 }
 
 // Each mass's line, as how much of it points up, north and east.
-const lines = arrays.map([0.0, 120.0, 240.0], azimuth => {
+const lines = triples.map([0.0, 120.0, 240.0], azimuth => {
   slant = F64(35.2643897).to_radians()
   Motion {
     up: slant.sin(),
@@ -102,7 +102,7 @@ pub fn Site.advance(edit self, drive: Drive) -> Frame {
 
   velocity_noises = three_noises(edit @noise)
   position_noises = three_noises(edit @noise)
-  arrays.map([0, 1, 2], i => @masses[i].read(velocity_noises[i], position_noises[i]))
+  triples.map([0, 1, 2], i => @masses[i].read(velocity_noises[i], position_noises[i]))
 }
 
 pub Site is Instrument {
