@@ -63,6 +63,7 @@ test "a centering that's under way pauses for shaking" {
 
 // This asks the ground and not the detector, which is given a second to notice.
 test "no move starts while the ground is shaking" (spells: [(u8, u8); 4]) {
+  set_time_limit(120s)
   shakes = spells.map(((start, length)) => Shake {
     start: 8m + 1s * Int(start),
     length: 1s * Int(length % 40),

@@ -51,7 +51,11 @@ pub type Station {
 
 spec fn is_motor(drive: Drive) -> Bool { drive is not :idle and drive is not :coil }
 
-pub fn Station.new() -> Station { Station {} }
+pub fn Station.new() -> Station {
+  claim not result.is_in_service
+
+  Station {}
+}
 
 pub fn Station.is_shaking(self) -> Bool { @detector.is_active() }
 
@@ -83,6 +87,7 @@ pub fn Station.tick(edit self, drive: Drive) -> Frame {
   }
 
   claim before Recorder.write(sample) { sample.marks.out_of_service != old @is_in_service }
+  claim @is_in_service == old @is_in_service
 
   frame = Instrument.exchange(drive)
   @detector.hear(frame, is_driven: drive is not :idle)

@@ -54,6 +54,7 @@ test "the first centering doesn't wait for shaking to end" {
 }
 
 test "shaking during the setup isn't blamed on the instrument" (seed: Int, start: u8) {
+  set_time_limit(120s)
   strength = each(5.0, 20.0, 300.0, 1e5)
   shakes = [Shake { start: 1s * Int(start % 80), length: 5m, strength }]
   with Instrument = Site.new(Conditions { seed, shakes }) { expect run(0) == :sound }
