@@ -37,6 +37,48 @@ test "the journal says what's wrong with which mass" with scenarios {
   })
 }
 
+// Has a letter for each mass that the journal says couldn't be centered, after the first one's
+// time.
+fn not_centered(journal: Str) -> Text {
+  lines = journal.lines().filter_map(line => line.strip_suffix(" couldn't be centered"))
+  first = lines.first() else return ""
+  "{first.cut(' ').0} {lines.map(line => line.last_bytes(1)).join("")}"
+}
+
+test "a jammed motor doesn't get the sound masses blamed" with scenarios {
+  set_time_limit(120s)
+  (arguments, verdict) = each(
+    ("--site 21 --fault w jammed-motor", "0:04:36 W"),
+    ("--site 21 --fault u jammed-motor", "0:05:15 U"),
+    ("--site 6 --warming -15 --fault v jammed-motor", "0:03:56 V"),
+    ("--site 1 --warming 25 --fault u jammed-motor --fault w jammed-motor", "0:05:03 UW"),
+    // This one passes the setup, and fails in routine centering.
+    ("--site 1 --warming 25 --fault w jammed-motor", "0:10:22 W"),
+  )
+  with_tool(() => {
+    visit = run_command(arguments)
+    expect not_centered(visit.stderr) == verdict
+    expect visit.exit_code == 1 and visit.stderr.ends_with("ready to carry\n")
+  })
+}
+
+test "a jammed motor and a loose clamp are each put down to their own mass" with scenarios {
+  with_tool(() => {
+    visit = run_command("--site 21 --fault w jammed-motor --fault v slipping-clamp")
+    expect not_centered(visit.stderr) == "0:04:36 W"
+    expect visit.exit_code == 3
+    expect visit.stderr.ends_with("  DO NOT CARRY: V isn't confirmed locked\n")
+  })
+}
+
+test "without the jammed motor, that site is centered in about a minute" with scenarios {
+  with_tool(() => {
+    visit = run_command("--site 21 --record 1s")
+    expect visit.exit_code == 0 and not visit.stderr.contains("FAULT")
+    expect visit.stderr.contains("0:01:07  centered: U 36 mV, V 2 mV, W 11 mV\n")
+  })
+}
+
 test "a wrong option unlocks nothing" with scenarios {
   with_tool(() => {
     for arguments in [
