@@ -24,6 +24,12 @@ pub fn Centering.new() -> Centering { Centering { searches: [Search.new(); 3] } 
 
 // A round in which the ground shook isn't held against the motors.
 pub fn Centering.plan(edit self, forecasts: [Forecast; 3], is_shaking: Bool) -> Plan {
+  // A failure always names a mass, and the team waits no more than 14 calm rounds for the verdict.
+  claim if result is :finish(:stuck(masses)) { masses.has(true) }
+  claim if result is :turn(_) {
+    @rounds == old @rounds + Int(not is_shaking) and @rounds < 14
+  }
+
   var steps = [0; 3], off_center = [false; 3]
   for i, forecast in forecasts {
     steps[i] = @searches[i].next_steps(forecast.settled)

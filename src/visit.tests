@@ -1,6 +1,6 @@
 import random
 import ./fakes { Diary, Tape }
-import ./instrument { Axis, Drive, all_masses }
+import ./instrument { Axis, Drive, Frame, Masses, all_masses }
 import ./channels
 import ./journal { Event }
 import ./response { Verdict }
@@ -30,6 +30,70 @@ test "a mass that can't be centered ends the visit"
     with Instrument = Site.new(Conditions { faults: [(:u, :jammed_motor)] }) {
   expect run(1000) == :faulty
   expect Journal.events() == [:unlocked, :not_centered(:u), :locking, :ready_to_carry]
+}
+
+// A site at which some motors stop turning at sample `jams_at`. It keeps every reading.
+type Jamming { site: Site, jammed: Masses, jams_at: Size, frames: List<Frame> = [] }
+
+Jamming is Instrument {
+  fn exchange(edit self, drive: Drive) -> Frame {
+    frame = @site.advance(
+      if drive is :motors(steps) and @frames.size >= @jams_at {
+        :motors(triples.map([0, 1, 2], i => if @jammed[i] { :stay } else { steps[i] }))
+      } else {
+        drive
+      }
+    )
+
+    @frames.push(frame)
+    frame
+  }
+}
+
+type Warming = Int where -40 <= it <= 40
+type Spells = List<(u8, u8)> where it.size <= 2
+
+// The motors jam on arrival, or else at 3 minutes, to be found by a routine centering. Half of the
+// masses arrive near their centers, so that jammed ones drift into them and out again.
+test "a centering that fails names the jammed masses, and no sound one" (
+  seed: Int,
+  warming: Warming,
+  jammed: Masses,
+  spells: Spells,
+) {
+  set_time_limit(120s)
+  jams_at = each(0, 18_000)
+  var rng = random.new(seed)
+  builds = triples.map(Axis.all, _ => {
+    build = Build.draw(edit rng)
+    scale = if rng.chance(0.5) { 0.1 } else { 1.0 }
+    Build { ..build, offset_millivolts: build.offset_millivolts * scale }
+  })
+
+  shakes = spells.map(((start, length)) => Shake {
+    start: 10ms * jams_at + 2s * Int(start),
+    length: 1s * Int(length),
+    strength: F64(10).powi(1 + rng.below(4)),
+  })
+
+  site = Site.with_builds(Conditions { seed, warming_degrees: F64(warming), shakes }, builds)
+  with Instrument = Jamming { site, jammed, jams_at } {
+    outcome = run(72_000)
+    verdict = Journal.entries.first_where(entry => entry.1 is :not_centered(_))
+    named =
+      Journal.events().filter_map(event => if event is :not_centered(axis) { axis } else { none })
+    expect (outcome == :faulty) == (verdict is not none)
+
+    // Only jammed masses are named, once each and in order.
+    expect named == axes_of(jammed).filter(axis => named.has(axis))
+
+    // One that has only just drifted out may not have been tried yet.
+    if verdict is some((now, _)) {
+      for axis in axes_of(jammed) {
+        expect named.has(axis) or Instrument.frames[now - 1][Int(axis)].position.abs() < 500
+      }
+    }
+  }
 }
 
 test "a mass with a bad response ends the visit" {
