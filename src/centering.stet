@@ -1,6 +1,7 @@
 // Centers the three masses side by side, so that it takes no longer than centering one.
 import ./instrument { Masses, Millivolts, Step, axes_of }
 import ./journal { Journal }
+import ./motor_check { MotorCheck }
 import ./search { Search }
 import ./settling { Forecast }
 import ./station { Station }
@@ -18,12 +19,21 @@ pub type Outcome = centered([Millivolts; 3]) | stuck(Masses)
 pub type Plan = turn([Int; 3]) | finish(Outcome)
 
 // One centering, which goes in rounds of a forecast and a move.
-pub type Centering { searches: [Search; 3], rounds: Int = 0 }
+pub type Centering { searches: [Search; 3], checks: [MotorCheck; 3], rounds: Int = 0 }
 
-pub fn Centering.new() -> Centering { Centering { searches: [Search.new(); 3] } }
+pub fn Centering.new() -> Centering {
+  Centering { searches: [Search.new(); 3], checks: [MotorCheck.new(); 3] }
+}
+
+// Returns the masses whose motors have failed to move them. If there are none, then drift or
+// shaking kept undoing the moves, and it's the masses that are left off center.
+fn Centering.at_fault(self, off_center: Masses) -> Masses {
+  failed = triples.map([0, 1, 2], i => @checks[i].has_failed(off_center[i]))
+  if failed.has(true) { failed } else { off_center }
+}
 
 // A round in which the ground shook isn't held against the motors.
-pub fn Centering.plan(edit self, forecasts: [Forecast; 3], is_shaking: Bool) -> Plan {
+pub fn Centering.plan(edit self, forecasts: [Forecast; 3], now: Size, is_shaking: Bool) -> Plan {
   // A failure always names a mass, and the team waits no more than 14 calm rounds for the verdict.
   claim if result is :finish(:stuck(masses)) { masses.has(true) }
   claim if result is :turn(_) {
@@ -35,6 +45,8 @@ pub fn Centering.plan(edit self, forecasts: [Forecast; 3], is_shaking: Bool) -> 
     steps[i] = @searches[i].next_steps(forecast.settled)
     off_center[i] =
       steps[i] != 0 or forecast.touched_stop or forecast.current.abs() > arrived_millivolts
+    if not is_shaking { @checks[i].observe(forecast, now) }
+    @checks[i].add_move(steps[i])
   }
 
   if not off_center.has(true) {
@@ -42,7 +54,7 @@ pub fn Centering.plan(edit self, forecasts: [Forecast; 3], is_shaking: Bool) -> 
   }
 
   if not is_shaking { @rounds += 1 }
-  if @rounds >= most_rounds { :finish(:stuck(off_center)) } else { :turn(steps) }
+  if @rounds >= most_rounds { :finish(:stuck(@at_fault(off_center))) } else { :turn(steps) }
 }
 
 fn step_after(done: Int, steps: Int) -> Step {
@@ -62,7 +74,7 @@ pub fn center_at_once(edit station: Station, deadline: Size) -> Outcome? {
   var centering = Centering.new()
   loop {
     forecasts = settling.forecast(edit station)
-    match centering.plan(forecasts, station.is_shaking()) {
+    match centering.plan(forecasts, station.now, station.is_shaking()) {
       :finish(outcome) => return outcome
       :turn(_) if station.is_shaking() and station.now >= deadline => return none
       :turn(steps) => turn_motors(edit station, steps)

@@ -62,6 +62,29 @@ test "a jammed motor doesn't get the sound masses blamed" with scenarios {
   })
 }
 
+// Each of these would fool a simpler way to tell a jammed mass from a sound one.
+test "it tells jammed masses from sound ones, wherever they've drifted" with scenarios {
+  set_time_limit(120s)
+  (arguments, jammed) = each(
+    // V has drifted into its center by the end, just as a sound mass has drifted out.
+    ("--site 25918 --fault w weak-damping", "V"),
+    // One of them drifts through its center, and out on the other side.
+    ("--site 512 --warming 40", "UW"),
+    // One of them leaves its center only two moves before the end.
+    ("--site 3629 --warming 2", "UV"),
+    // Shaking scatters the sound masses just before the last round.
+    ("--site 444360 --warming 40 --shake 299s 246s 2274", "V"),
+    // Shaking that the detector has got used to makes a jammed mass seem to move.
+    ("--site 11614 --warming -34 --shake 0s 50m 10", "UV"),
+    // A sound mass is moved to and fro in shaking, and ends up where it was.
+    ("--site 4025 --warming -3 --shake 41s 5m 2 --shake 103s 1m 32 --shake 157s 2s 41", "U"),
+  )
+  faults = jammed.lower_ascii().char_list().map(mass => " --fault {mass} jammed-motor").join("")
+  with_tool(() => {
+    expect not_centered(run_command("{arguments}{faults}").stderr).ends_with(" {jammed}")
+  })
+}
+
 test "a jammed motor and a loose clamp are each put down to their own mass" with scenarios {
   with_tool(() => {
     visit = run_command("--site 21 --fault w jammed-motor --fault v slipping-clamp")

@@ -43,7 +43,7 @@ pub fn record(edit station: Station, samples: Size) -> Bool {
     }
 
     var current = under_way.take() else Centering.new()
-    match current.plan(forecasts, is_shaking: false) {
+    match current.plan(forecasts, station.now, is_shaking: false) {
       :turn(steps) => {
         centering.turn_motors(edit station, steps)
         under_way = current

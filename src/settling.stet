@@ -13,17 +13,22 @@ pub data Window { mean: Millivolts, touched_stop: Bool = false }
 pub data Forecast {
   current: Millivolts,
   settled: Millivolts,         // at a stop, if the mass would go beyond it
+  pace: Int,                   // the millivolts that it went from the first window to the third
   touched_stop: Bool = false,  // A mass that bounces between its stops only seems centered.
 }
+
+// The millivolts that the mass would go in `samples`, if it kept its pace.
+pub fn Forecast.travel_in(self, samples: Int) -> Int { @pace * samples / (2 * window_samples) }
 
 // Creep is exponential, so each change from one window to the next is the same fraction of the one
 // before, and what's left is the sum of a geometric series (Aitken's extrapolation).
 pub fn predict(windows: [Window; 3]) -> Forecast {
   current = windows[2].mean
+  pace = current - windows[0].mean
 
   // A stop cuts the curve off. This is still on the right side, which is all that a bracket needs.
   if windows.any(window => window.touched_stop) {
-    return Forecast { current, settled: current, touched_stop: true }
+    return Forecast { current, settled: current, pace, touched_stop: true }
   }
 
   first_change = windows[1].mean - windows[0].mean
@@ -35,7 +40,7 @@ pub fn predict(windows: [Window; 3]) -> Forecast {
   most = change.abs() * 36 / 10
   left = if slowing > 0 { (change * change / slowing).clamp(change.abs() * 2, most) } else { most }
   settled = current + left * change.sign()
-  Forecast { current, settled: settled.clamp(-stop_millivolts, stop_millivolts) }
+  Forecast { current, settled: settled.clamp(-stop_millivolts, stop_millivolts), pace }
 }
 
 // Listens for `samples`, and returns each mass's mean position.

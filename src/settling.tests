@@ -25,7 +25,8 @@ test "a mass that touched its stop isn't extrapolated" {
     Window { mean: 8000 },
     Window { mean: 7000 },
   ]
-  expect predict(windows) == Forecast { current: 7000, settled: 7000, touched_stop: true }
+  expect predict(windows)
+    == Forecast { current: 7000, settled: 7000, pace: -2900, touched_stop: true }
 }
 
 test "a forecast is the same on either side" (a: Millivolts, b: Millivolts, c: Millivolts) {

@@ -1,0 +1,68 @@
+// Tells whether a mass follows its motor. Being off center doesn't show that, since a sound mass
+// keeps drifting out, and a jammed one may drift in. So this asks of each move whether the mass
+// kept the course that it was already on.
+import ./settling { Forecast }
+
+// A sound motor may lose this many steps of a move, to sticking and backlash.
+const most_lost_steps = 30
+
+// How far a mass left its course, in millivolts for each step. A sound motor has made about 4 or
+// more by the next forecast. Between these two it may be noise, and counts neither way.
+const ignored_millivolts_per_step = 1
+const followed_millivolts_per_step = 2
+
+// A move that's ignored is a strike, and one that's followed takes a strike away. That can earn
+// only one in advance, since a screw that has turned well may then come to its end.
+const fewest_strikes = -1
+const failing_strikes = 2
+
+// A forecast that was made in calm, and the number of the sample that followed it.
+type Sighting { forecast: Forecast, now: Size }
+
+pub type MotorCheck {
+  last: Sighting? = none,
+  steps: Int = 0,  // since `last`, with up positive
+  moves: Int = 0,  // since `last`
+  strikes: Int = 0,
+}
+
+pub fn MotorCheck.new() -> MotorCheck { MotorCheck {} }
+
+pub fn MotorCheck.add_move(edit self, steps: Int) {
+  @steps += steps
+  if steps != 0 { @moves += 1 }
+}
+
+// A mass that only drifts has one pace at both sightings, and on the way between them. Returns how
+// far it is from that, in millivolts.
+fn off_course(earlier: Sighting, later: Sighting) -> Int {
+  travel = later.forecast.current - earlier.forecast.current
+  samples = later.now - earlier.now
+  max(
+    (travel - earlier.forecast.travel_in(samples)).abs(),
+    (travel - later.forecast.travel_in(samples)).abs(),
+  )
+}
+
+// Judges the moves since the last call. The forecast has to have been made in calm.
+pub fn MotorCheck.observe(edit self, forecast: Forecast, now: Size) {
+  sighting = Sighting { forecast, now }
+  steps = @steps.abs()
+  if @last is some(last) and steps > @moves * most_lost_steps {
+    millivolts = off_course(last, sighting)
+    if millivolts <= steps * ignored_millivolts_per_step {
+      @strikes += 1
+    } else if millivolts > steps * followed_millivolts_per_step {
+      @strikes = max(@strikes - 1, fewest_strikes)
+    }
+  }
+
+  @last = sighting
+  @steps = 0
+  @moves = 0
+}
+
+// Ending off center is a strike too, but never enough by itself.
+pub fn MotorCheck.has_failed(self, is_off_center: Bool) -> Bool {
+  @strikes + Int(is_off_center) >= failing_strikes
+}
