@@ -102,6 +102,15 @@ test "without the jammed motor, that site is centered in about a minute" with sc
   })
 }
 
+// V's fault is why there's a third pulse, which is the one that the jolt spoils.
+test "a soft spring doesn't get the masses that passed their pulse blamed" with scenarios {
+  with_tool(() => {
+    visit = run_command("--site 9429 --fault v soft-spring --shake 90s 1s 375")
+    expect visit.exit_code == 1 and visit.stderr.count("FAULT") == 1
+    expect visit.stderr.contains("0:01:40  FAULT: V's response is out of range")
+  })
+}
+
 test "a wrong option unlocks nothing" with scenarios {
   with_tool(() => {
     for arguments in [
