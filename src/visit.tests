@@ -118,6 +118,41 @@ test "a mass with a bad response ends the visit" {
   expect not Journal.events().has(:recording)
 }
 
+type ResponseFault = Fault where it is :dead_coil | :weak_damping | :soft_spring
+
+// A first visit finds when the pulses are. In the second, a jolt comes in one of them while the
+// coil is on, so that the detector may miss it.
+test "a test pulse that fails names the faulty mass, and no sound one" (
+  seed: Int,
+  warming: Warming,
+  axis: Axis,
+  fault: ResponseFault,
+) {
+  set_time_limit(120s)
+  faults: List<(Axis, Fault)> = [(axis, fault)]
+  conditions = Conditions { seed, warming_degrees: F64(warming), faults }
+  with Instrument = Site.new(conditions) { _ = run(0) }
+  pulse_starts = Journal.entries.filter(entry => entry.1 is :centered(_)).map(entry => entry.0)
+  Journal.entries.clear()
+
+  var rng = random.new(seed)
+  jolt = Shake {
+    start: 10ms * (pulse_starts[each(0..3)] + rng.below(400)),
+    length: 1s,
+    strength: F64(10).powi(1 + rng.below(4)),
+  }
+
+  with Instrument = Site.new(Conditions { ..conditions, shakes: [jolt] }) {
+    expect run(0) == :faulty
+  }
+
+  named = Journal.events().filter_map(event => {
+    if event is :tested(mass, found) and found.verdict() is not :good { mass } else { none }
+  })
+
+  expect named == [axis]
+}
+
 test "the first centering doesn't wait for shaking to end" {
   shakes = [Shake { start: 0s, length: 1h, strength: 15.0 }]
   with Instrument = Site.new(Conditions { shakes }) { _ = run(0) }
