@@ -18,12 +18,21 @@ pub data Response {
 
 pub type Verdict = good | unclear | out_of_range
 
-// Each test is written so that a NaN fails it.
+// Each test here and in `verdict` is written so that a NaN fails it.
+fn Response.is_in_range(self) -> Bool {
+  4.5 <= @period <= 5.5 and 0.6 <= @damping <= 0.8 and 1500.0 <= @push_millivolts <= 2500.0
+}
+
 pub fn Response.verdict(self) -> Verdict {
   if not (@misfit <= 0.15) { return :unclear }
-  is_good =
-    4.5 <= @period <= 5.5 and 0.6 <= @damping <= 0.8 and 1500.0 <= @push_millivolts <= 2500.0
-  if is_good { :good } else { :out_of_range }
+  if @is_in_range() { :good } else { :out_of_range }
+}
+
+// Whether a pulse shows which masses are sound. Shaking blurs all three responses alike, so if one
+// passes, the figures of all can be trusted. But one that fails only by its blur settles nothing.
+pub fn is_conclusive(responses: [Response; 3]) -> Bool {
+  responses.any(found => found.verdict() is :good)
+    and responses.all(found => found.verdict() is :good or not found.is_in_range())
 }
 
 // Removes the straight line that fits best, which is mostly the last of the spring's creep.

@@ -1,4 +1,5 @@
 import random
+import ./triples
 
 // The textbook's velocity, `seconds` after a push of one unit begins.
 fn step_velocity(period: F64, damping: F64, seconds: F64) -> F64 {
@@ -59,4 +60,23 @@ test "silence, or noise alone, is unclear" (seed: u8) {
   var rng = random.new(seed)
   expect fit(List.filled(1000, 0)).verdict() == :unclear
   expect fit(List.filled_by(1000, _ => rng.between(-1000, 1000))).verdict() == :unclear
+}
+
+fn conclusive(periods: [F64; 3], misfits: [F64; 3]) -> Bool {
+  is_conclusive(triples.map([0, 1, 2], i => Response {
+    period: periods[i],
+    damping: 0.7,
+    push_millivolts: 2000.0,
+    misfit: misfits[i],
+  }))
+}
+
+test conclusive {
+  [5.0, 5.0, 5.0], [0.02, 0.02, 0.02] => true
+  // A soft spring, in calm and in a steady noise.
+  [5.0, 6.2, 5.0], [0.02, 0.02, 0.02] => true
+  [5.0, 6.2, 5.0], [0.14, 0.17, 0.13] => true
+  // Sound masses, in that noise and in a jolt.
+  [5.0, 5.0, 5.0], [0.14, 0.17, 0.13] => false
+  [1.2, 9.0, 2.5], [0.95, 0.98, 0.97] => false
 }

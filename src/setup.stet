@@ -4,6 +4,7 @@ import ./clamps
 import ./instrument { Axis, axes_of, samples_per_second }
 import ./journal { Journal }
 import ./pulse
+import ./response { Response }
 import ./station { Station }
 
 // A try that shaking has spoiled is made again, but only until this long after arrival.
@@ -20,7 +21,7 @@ pub fn run(edit station: Station) -> Bool {
   Journal.note(station.now, :unlocked)
 
   // Each pulse follows a centering, since the masses drift during a wait for calm.
-  var calm_pulses = 0
+  var calm_pulses = 0, last_conclusive: [Response; 3]? = none
   loop {
     outcome = centering.center_at_once(edit station, deadline) else break
     centering.report(station.now, outcome)
@@ -28,10 +29,13 @@ pub fn run(edit station: Station) -> Bool {
 
     responses = pulse.measure(edit station)
     is_good = responses.all(found => found.verdict() is :good)
+    if response.is_conclusive(responses) { last_conclusive = responses }
     if not station.is_shaking() { calm_pulses += 1 }
     if is_good or calm_pulses == most_calm_pulses {
+      // One mass's fault has the pulse repeated for all, and shaking may spoil the last of those.
+      reported = last_conclusive else responses
       for axis in Axis.all {
-        Journal.note(station.now, :tested(axis, responses[Int(axis)]))
+        Journal.note(station.now, :tested(axis, reported[Int(axis)]))
       }
 
       return is_good
