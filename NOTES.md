@@ -1,15 +1,15 @@
 # Notes
 
 ## Open questions about the spec
-- **Does the first centering wait for shaking to end?** The spec postpones "later adjustments" and
-  wants a short setup, so the first centering goes ahead at once. Only routine centering waits.
-- **When is a sample no longer "affected"?** A spring's creep never quite ends. A sample counts as
-  affected until the disturbance is below half a count, in the slowest instrument that the
-  datasheet allows.
-- **What confirms a lock?** A switch can close on a mass that's still free. So a mass is confirmed
-  locked only if its switch stays closed and it stays still while the test coil pushes it.
-- **Which instrument?** The spec gives no figures. Those in README.md are made up, after the
-  5-second sensors that are used in soil surveys.
+- **Is a jammed mass named if it's at its center?** Yes, if its motor has ignored two moves. One
+  that stays within 200 mV until the last round is never asked to move, and looks just like a sound
+  one, so it isn't named. To test its motor would move a centered mass, or delay the verdict.
+- **Is a mass faulty if its center is beyond its screw's reach?** That can happen with no `--fault`,
+  after an hour or more at a `--warming` near ±40. It counts as faulty, so it's named and the sound
+  masses aren't.
+- **Should shaking alone ever get a mass named?** Strong shaking that keeps coming back can use up a
+  centering's 14 rounds, and a steady noise that has become the background can fail a test pulse.
+  Sound masses are then named, since a visit with no faulty mass has to keep its journal.
 
 ## Rules that must always hold
 1. Routine centering never starts while the shaking detector is active.
@@ -18,8 +18,15 @@
 4. Whatever goes wrong at a site, the command tries to lock the masses before it ends.
 5. A sample with no marks is the ground's motion, from an instrument that was centered and passed
    its test pulse.
+6. A sound mass is never blamed for another mass's fault.
+7. When a centering fails, I'm told of each mass that couldn't be centered.
 
 ## Other rules
+- The first centering doesn't wait for calm. Only routine centering does.
+- A sample is affected until the disturbance is below half a count, in the slowest instrument that
+  the datasheet allows.
+- A switch alone doesn't confirm a lock. The mass also has to stay still while the coil pushes it.
+- The instrument's figures are those in README.md and src/instrument.stet.
 - Routine centering is due when a mass is more than 2 V from its center. It then centers every mass
   that's more than 200 mV out, since the marks cover all three channels anyway.
 - Each move of a routine centering waits for calm, and not only the first. A move that has begun is
@@ -32,11 +39,14 @@
 - No round of a routine centering begins in the last 24 s, so the recording ends on time.
 - A centering fails after 14 rounds in calm. That happens with a jammed motor, a center that's
   beyond the screw's reach, or sometimes a temperature that changes by more than 1.5 °C a minute.
+- A centering that fails names the masses that didn't follow their motors, once each, in the order
+  U, V, W. If they all did, it names those that are off center in its last round.
 - If a routine centering fails, the recording goes on, the next try is half an hour later, and the
   exit code is 1.
 - A mass passes its test with a period of 4.5 to 5.5 s, a damping of 0.6 to 0.8, a push of 1.5 to
   2.5 V, and a fit that leaves at most 15% of the motion unexplained. A pulse that fails is repeated
-  in calm, after another centering, until three have failed in calm.
+  in calm, after another centering, until three have failed in calm. The journal then gives the last
+  pulse in which a mass passed and all that didn't had figures out of range, or else the last pulse.
 - A fault in the setup ends the visit with nothing recorded in service. So does shaking that still
   prevents the setup half an hour after arrival.
 - A clamp that isn't confirmed is opened and closed again, for six tries in all.
