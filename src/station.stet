@@ -39,17 +39,39 @@ pub type Station {
   pulse_until: Int = 0,
   clipped_until: Int = 0,
 
-  drives: ProofOnly<List<Drive>> = proof_only([]),  // one for each sample so far
+  // What the instrument was sent and what it answered, for each sample so far.
+  drives: ProofOnly<List<Drive>> = proof_only([]),
+  frames: ProofOnly<List<Frame>> = proof_only([]),
 }
-  claim @drives.size == @now
+  claim @drives.size == @now and @frames.size == @now
+
+  // Each mark runs to the end of its latest cause's tail, and no further.
   claim every i in 0..@now {
     if is_motor(@drives[i]) { i + motor_tail < @motor_until }
   }
   claim every i in 0..@now {
     if @drives[i] is :coil { i + ringing_tail < @pulse_until }
   }
+  claim every i in 0..@now {
+    if is_at_limit(@frames[i]) { i + ringing_tail < @clipped_until }
+  }
+  claim @motor_until == 0
+    or (0 < @motor_until - motor_tail <= @now and is_motor(@drives[@motor_until - motor_tail - 1]))
+  claim @pulse_until == 0
+    or (0 < @pulse_until - ringing_tail <= @now
+      and @drives[@pulse_until - ringing_tail - 1] is :coil)
+  claim @clipped_until == 0
+    or (0 < @clipped_until - ringing_tail <= @now
+      and is_at_limit(@frames[@clipped_until - ringing_tail - 1]))
 
 spec fn is_motor(drive: Drive) -> Bool { drive is not :idle and drive is not :coil }
+
+// A mass is on its stop, or its digitizer is at full scale.
+spec fn is_at_limit(frame: Frame) -> Bool {
+  not every i in 0..3 {
+    -10_000 < frame[i].position < 10_000 and -8_388_607 < frame[i].velocity < 8_388_607
+  }
+}
 
 pub fn Station.new() -> Station {
   claim not result.is_in_service
@@ -66,24 +88,39 @@ pub fn Station.leave_service(edit self) { @is_in_service = false }
 
 // Applies `drive` for one sample, records that sample, and returns its readings.
 pub fn Station.tick(edit self, drive: Drive) -> Frame {
-  // `drives` is just what the instrument was sent, and each drive gives one sample.
-  claim @drives == old @drives + [drive]
+  // `drives` and `frames` are just what passed, and each drive gives one sample.
+  claim @drives == old @drives + [drive] and @frames == old @frames + [result]
   claim before Instrument.exchange(sent) { sent == drive }
+  claim last Instrument.exchange returned result
   claim Instrument.exchange.calls.size == 1 and Recorder.write.calls.size == 1
   claim before Recorder.write(sample) { sample.number == old @now }
 
-  // A sample is flagged if a motor ran during it, or in the 110 s before it.
+  // A sample has an M if, and only if, a motor ran during it or in the 110 s before it.
   claim before Recorder.write(sample) {
-    every i, past in old @drives + [drive] {
-      if is_motor(past) and sample.number - i <= 110 * 100 { sample.marks.motor }
-    }
+    sample.marks.motor
+      == any i, past in old @drives + [drive] { is_motor(past) and sample.number - i <= 110 * 100 }
   }
 
-  // A sample is flagged if the coil pushed during it, or in the 35 s before it.
+  // It has a P if, and only if, the coil pushed during it or in the 35 s before it.
   claim before Recorder.write(sample) {
-    every i, past in old @drives + [drive] {
-      if past is :coil and sample.number - i <= 35 * 100 { sample.marks.pulse }
-    }
+    sample.marks.pulse
+      == any i, past in old @drives + [drive] { past is :coil and sample.number - i <= 35 * 100 }
+  }
+
+  // It has a C if, and only if, a reading was at its limit then or in the 35 s before.
+  claim before Recorder.write(sample) {
+    last Instrument.exchange returned frame
+      and sample.marks.clipped == any i, past in old @frames + [frame] {
+        is_at_limit(past) and sample.number - i <= 35 * 100
+      }
+  }
+
+  // It has an S if, and only if, it leaves the detector active.
+  claim every Recorder.write(sample) returned _ { sample.marks.shaking == @is_shaking() }
+
+  // Its motion is from this sample's readings.
+  claim before Recorder.write(sample) {
+    last Instrument.exchange returned frame and sample.channels == channels.from_frame(frame)
   }
 
   claim before Recorder.write(sample) { sample.marks.out_of_service != old @is_in_service }
@@ -94,6 +131,7 @@ pub fn Station.tick(edit self, drive: Drive) -> Frame {
   number = @now
   @now += 1
   @drives = proof_only(@drives + [drive])
+  @frames = proof_only(@frames + [frame])
   if drive.runs_a_motor() { @motor_until = @now + motor_tail }
   if drive is :coil { @pulse_until = @now + ringing_tail }
   if frame.any(reading => reading.is_clipped()) { @clipped_until = @now + ringing_tail }
