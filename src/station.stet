@@ -29,7 +29,8 @@ pub port Recorder {
   has_failed() readonly -> Bool  // If so, samples are being lost.
 }
 
-pub type Station {
+// It's unique, since a copy could run a motor that the original's marks would leave out.
+pub unique type Station {
   pub readonly now: Size = 0,  // the number of the next sample
   pub readonly is_in_service: Bool = false,
   detector: Detector = Detector.new(),
@@ -74,7 +75,7 @@ spec fn is_at_limit(frame: Frame) -> Bool {
 }
 
 pub fn Station.new() -> Station {
-  claim not result.is_in_service
+  claim result.now == 0 and not result.is_in_service
 
   Station {}
 }
