@@ -52,11 +52,38 @@ const buffer_bytes = 1 << 16
 
 // Writes the samples to standard output. After a failure it drops them, since the visit still has
 // to lock the masses.
-type Output { buffer: List<u8>, is_incomplete: Bool = false }
+type Output {
+  buffer: List<u8>,
+  is_incomplete: Bool = false,
+  samples: ProofOnly<List<Sample>> = proof_only([]),  // all that it has been given
+  written: ProofOnly<List<u8>> = proof_only([]),      // all that it has passed on
+}
+  // Until a write fails, the output is the header and then each sample's row, once and in order.
+  claim @is_incomplete
+    or @written + @buffer
+      == "seconds,z,z_marks,n,n_marks,e,e_marks\n"
+        + @samples.flat_map(sample => rows.row_text(sample))
+
+// Nothing else writes to standard output, apart from `--help`.
+claim never uses Stdout except [Output.flush, cli.read, cli.report]
 
 fn Output.flush(edit self) {
+  claim @buffer.is_empty() and @samples == old @samples
+  claim if old @is_incomplete {
+    Stdout.write never called
+  } else {
+    Stdout.write.calls.size == 1 and @written == old @written + old @buffer
+  }
+
+  claim before Stdout.write(bytes) { bytes == old @buffer }
+
+  // A failure is never missed or forgotten.
+  claim after Stdout.write returned _ { Stdout.flush called }
+  claim @is_incomplete == (old @is_incomplete or Stdout.flush returned :failed(_))
+
   if not @is_incomplete {
     Stdout.write(@buffer)
+    @written = proof_only(@written + @buffer)
     @is_incomplete = Stdout.flush() is :failed(_)
   }
 
@@ -65,7 +92,11 @@ fn Output.flush(edit self) {
 
 Output is Recorder {
   fn write(edit self, sample: Sample) {
+    claim @samples == old @samples + [sample]
+    claim @is_incomplete == (old @is_incomplete or Stdout.flush returned :failed(_))
+
     rows.add_row(edit @buffer, sample)
+    @samples = proof_only(@samples + [sample])
     if @buffer.size >= buffer_bytes { @flush() }
   }
 
@@ -79,6 +110,9 @@ Messages is Journal {
 }
 
 fn main() -> u8 {
+  // The last rows don't stay in the buffer.
+  claim after visit.run returned _ { Output.flush called }
+
   options = cli.read<Options>("seismo") catch e { return cli.report(e) }
   var output = Output { buffer: copy rows.header.bytes }
   outcome = with Instrument = Site.new(options.conditions()),

@@ -5,7 +5,37 @@ import ./station { Marks, Sample }
 
 pub const header = "seconds,z,z_marks,n,n_marks,e,e_marks\n"
 
+spec fn letter_if(is_set: Bool, letter: u8) -> [u8] {
+  if is_set { [letter] } else { [] }
+}
+
+spec fn marks_text(marks: Marks) -> [u8] {
+  letters = letter_if(marks.motor, 'M')
+    + letter_if(marks.pulse, 'P')
+    + letter_if(marks.shaking, 'S')
+    + letter_if(marks.clipped, 'C')
+    + letter_if(marks.out_of_service, 'X')
+  if letters.size == 0 { "-" } else { letters }
+}
+
+spec fn channel_text(velocity: Int, marks: Marks) -> [u8] {
+  "," + signed_decimal(velocity) + "," + marks_text(marks)
+}
+
+// A row, as README.md gives it.
+pub spec fn row_text(sample: Sample) -> [u8] {
+  signed_decimal(sample.number / 100)
+    + "."
+    + zero_padded(sample.number % 100, 2)
+    + channel_text(sample.channels.vertical, sample.marks)
+    + channel_text(sample.channels.north, sample.marks)
+    + channel_text(sample.channels.east, sample.marks)
+    + "\n"
+}
+
 inline fn add_marks(edit out: List<u8>, marks: Marks) {
+  claim out == old out + marks_text(marks)
+
   if marks == Marks {} {
     out.push('-')
     return
@@ -19,6 +49,8 @@ inline fn add_marks(edit out: List<u8>, marks: Marks) {
 }
 
 pub fn add_row(edit out: List<u8>, sample: Sample) {
+  claim out == old out + row_text(sample)
+
   hundredths = sample.number % samples_per_second * 100 / samples_per_second
   out.extend_number(sample.number / samples_per_second, 10)
   out.extend(['.', '0' + u8(hundredths / 10), '0' + u8(hundredths % 10)])
