@@ -29,7 +29,20 @@ pub type Step = down | stay | up
 pub type Masses = [Bool; 3]
 pub const all_masses: Masses = [true; 3]
 
-pub fn axes_of(masses: Masses) -> List<Axis> { Axis.all.filter(axis => masses[Int(axis)]) }
+spec fn axis_if(is_included: Bool, axis: Axis) -> [Axis] {
+  if is_included { [axis] } else { [] }
+}
+
+// Each of the masses once, in the order U, V, W.
+pub spec fn in_order(masses: Masses) -> [Axis] {
+  axis_if(masses[0], :u) + axis_if(masses[1], :v) + axis_if(masses[2], :w)
+}
+
+pub fn axes_of(masses: Masses) -> List<Axis> {
+  claim result == in_order(masses)
+
+  Axis.all.filter(axis => masses[Int(axis)])
+}
 
 // What the instrument is told to do during one sample. A clamp's full stroke takes up to 2.5 s. It
 // may catch as it closes, and then has to be opened again.

@@ -51,6 +51,12 @@ fn Event.text(self) -> Text {
 
 // Puts the time since arrival before the event, as in "0:01:05  unlocked".
 pub fn line(now: Size, event: Event) -> Text {
+  claim result.ends_with("ready to carry") == (event is :ready_to_carry)
+  claim if event is not :tested(_, _) { result.contains("ready") == (event is :ready_to_carry) }
+  claim if event is :not_locked(axis) {
+    result.ends_with("  DO NOT CARRY: {axis.label} isn't confirmed locked")
+  }
+
   seconds = now / samples_per_second
   "{seconds / 3600}:{(seconds / 60 % 60).zero_pad(2)}:{(seconds % 60).zero_pad(2)}  {event.text()}"
 }

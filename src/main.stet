@@ -11,7 +11,7 @@ import ./simulator/ground { Shake }
 import ./simulator/mass { Fault }
 import ./simulator/site { Conditions, Site }
 import ./station { Recorder, Sample }
-import ./visit
+import ./visit { Outcome }
 
 // Unlocks, centers and tests a simulated seismometer, records the ground's motion as CSV, and
 // locks the seismometer again.
@@ -106,20 +106,28 @@ Output is Recorder {
 type Messages {}
 
 Messages is Journal {
-  fn note(self, now: Size, event: Event) { io.print_error(journal.line(now, event)) }
+  fn note(self, now: Size, event: Event) {
+    claim io.print_error.calls.size == 1
+    claim before io.print_error(text) { text == journal.line(now, event) }
+
+    io.print_error(journal.line(now, event))
+  }
 }
 
-fn main() -> u8 {
-  // The last rows don't stay in the buffer.
-  claim after visit.run returned _ { Output.flush called }
+// Only the visit's journal can say "ready to carry".
+claim never uses Log except [visit.run, finish, cli.report]
 
-  options = cli.read<Options>("seismo") catch e { return cli.report(e) }
-  var output = Output { buffer: copy rows.header.bytes }
-  outcome = with Instrument = Site.new(options.conditions()),
-      Recorder = edit output,
-      Journal = (Messages {}) {
-    visit.run(samples_in(options.record))
-  }
+// Writes the last rows, and returns the exit code.
+fn finish(edit output: Output, outcome: Outcome) -> u8 {
+  claim output.buffer.is_empty() and output.samples == (old output).samples
+  claim output.is_incomplete == ((old output).is_incomplete or Stdout.flush returned :failed(_))
+  claim before io.print_error(text) { not text.contains("ready") }
+  claim never uses Log except [io.print_error]
+
+  // A loose mass comes before any other trouble, and 0 means that there was none.
+  claim (result == 3) == (outcome is :not_locked)
+  claim (result == 0) == (outcome is :sound and not output.is_incomplete)
+  claim result is 0 | 1 | 3
 
   output.flush()
   if output.is_incomplete {
@@ -131,4 +139,20 @@ fn main() -> u8 {
     :faulty => 1
     :not_locked => 3
   }
+}
+
+fn main() -> u8 {
+  // There's one visit, and its outcome decides the exit code.
+  claim visit.run.calls.size <= 1
+  claim after visit.run returned outcome { finish(outcome: outcome) returned result }
+
+  options = cli.read<Options>("seismo") catch e { return cli.report(e) }
+  var output = Output { buffer: copy rows.header.bytes }
+  outcome = with Instrument = Site.new(options.conditions()),
+      Recorder = edit output,
+      Journal = (Messages {}) {
+    visit.run(samples_in(options.record))
+  }
+
+  finish(edit output, outcome)
 }

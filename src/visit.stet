@@ -1,8 +1,8 @@
 // One visit to a site, from unlocking the masses to locking them again.
 import ./centering
 import ./clamps
-import ./instrument { Instrument, axes_of }
-import ./journal { Journal }
+import ./instrument { Instrument, Masses, axes_of, in_order }
+import ./journal { Event, Journal }
 import ./routine
 import ./setup
 import ./station { Recorder, Station }
@@ -22,6 +22,19 @@ fn work(edit station: Station, samples: Size) -> Bool {
   is_sound
 }
 
+fn report_locks(now: Size, loose: Masses) {
+  // It names each loose mass once, in order, and says "ready to carry" only if there's none.
+  claim Journal.note.calls.map(call => call.args.event)
+    == if loose == [false, false, false] {
+      [Event.ready_to_carry]
+    } else {
+      in_order(loose).map(axis => Event.not_locked(axis))
+    }
+
+  for axis in axes_of(loose) { Journal.note(now, :not_locked(axis)) }
+  if not loose.has(true) { Journal.note(now, :ready_to_carry) }
+}
+
 // Sets the instrument up, records for `samples`, and locks it.
 pub fn run(samples: Size) -> Outcome {
   // It's declared ready to carry only if the last check found no mass loose, and the instrument
@@ -32,6 +45,11 @@ pub fn run(samples: Size) -> Outcome {
 
   claim (result is not :not_locked) == (last clamps.find_loose returned [false, false, false])
   claim before Instrument.exchange(_) { not clamps.find_loose returned [false, false, false] }
+
+  // The team is told what that check found, and only the journal tells them anything.
+  claim after clamps.lock returned loose { report_locks(loose: loose) called }
+  claim before report_locks(_, told) { last clamps.find_loose returned told }
+  claim never uses Log except [Journal.note]
 
   // However the visit went, it ends by locking.
   claim clamps.lock called
@@ -53,11 +71,6 @@ pub fn run(samples: Size) -> Outcome {
 
   Journal.note(station.now, :locking)
   loose = clamps.lock(edit station)
-  if loose.has(true) {
-    for axis in axes_of(loose) { Journal.note(station.now, :not_locked(axis)) }
-    return :not_locked
-  }
-
-  Journal.note(station.now, :ready_to_carry)
-  if is_sound { :sound } else { :faulty }
+  report_locks(station.now, loose)
+  if loose.has(true) { :not_locked } else if is_sound { :sound } else { :faulty }
 }
