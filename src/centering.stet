@@ -1,5 +1,5 @@
 // Centers the three masses side by side, so that it takes no longer than centering one.
-import ./instrument { Masses, Millivolts, Step, axes_of }
+import ./instrument { Instrument, Masses, Millivolts, Step, axes_of }
 import ./journal { Journal }
 import ./motor_check { MotorCheck }
 import ./search { Search }
@@ -63,6 +63,9 @@ fn step_after(done: Int, steps: Int) -> Step {
 
 // Starts the three motors together, and turns each by its steps.
 pub fn turn_motors(edit station: Station, steps: [Int; 3]) {
+  // It's one move, with no pause after which a second could start.
+  claim before Instrument.exchange(drive) { drive is :motors(_) }
+
   for done in 0..max(steps[0].abs(), max(steps[1].abs(), steps[2].abs())) {
     _ = station.tick(:motors(triples.map(steps, count => step_after(done, count))))
   }

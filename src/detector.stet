@@ -38,15 +38,43 @@ pub type Detector {
   background: Int = first_background,
   deaf_for: Size = 0,
   active_for: Size = 0,
+
+  // Every frame since a motor or the coil was last on.
+  pub readonly listened: ProofOnly<List<Frame>> = proof_only([]),
 }
+  claim @recent >= 0 and 0 < @background <= loudest_background
+  claim @deaf_for == 0 or @deaf_for + @listened.size < deaf_samples
+  claim if @listened.size >= 1 { @previous == @listened[@listened.size - 1] }
+  claim if @listened.size >= 2 { @before_previous == @listened[@listened.size - 2] }
+
+  // Unless it has just been set off, `recent` is at most 4000 counts, so a frame takes at most a
+  // 64th of that from it. It holds the rest of what has been heard.
+  claim @active_for == hold_samples or @recent <= 4000 * unit
+  claim every from in 30..=@listened.size {
+    heard = total_roughness(@listened, from, @listened.size)
+    @is_held_since(from) or 64 * @recent >= (heard - 4001 * (@listened.size - from)) * unit
+  }
+
+  // So every violent second has set it off.
+  claim every from in 30..=@listened.size - 100 {
+    @is_held_since(from) or not is_violent_second(@listened, from)
+  }
 
 pub fn Detector.new() -> Detector { Detector {} }
 
-pub fn Detector.is_active(self) -> Bool { @active_for > 0 }
+pub fn Detector.is_active(self) -> Bool {
+  // Whatever it heard earlier, it isn't off just after violent shaking.
+  claim if not result and @listened.size >= 900 { ends_in_calm(@listened) }
+
+  @active_for > 0
+}
 
 // The second difference of the velocities, in which a spring's creep and a pendulum's slow swing
 // all but vanish. A mass that's thrown from stop to stop shows no velocity, so that counts too.
 fn Detector.activity(self, frame: Frame) -> Int {
+  claim result >= 0
+  claim if @listened.size >= 2 { result >= roughness(@listened + [frame], @listened.size) }
+
   var activity = 0
   for i, reading in frame {
     activity += (reading.velocity - 2 * @previous[i].velocity + @before_previous[i].velocity).abs()
@@ -71,10 +99,13 @@ fn Detector.learn_background(edit self) {
 // stays as it was.
 pub fn Detector.hear(edit self, frame: Frame, is_driven: Bool) {
   claim if is_driven { @is_active() == (old self).is_active() }
+  claim @listened == if is_driven { [] } else { old @listened + [frame] }
 
+  proof one_more_frame(@listened, frame)
   activity = @activity(frame)
   @before_previous = @previous
   @previous = frame
+  @listened = proof_only(if is_driven { [] } else { @listened + [frame] })
   if is_driven { @deaf_for = deaf_samples }
   if @deaf_for > 0 {
     @deaf_for -= 1
@@ -82,7 +113,7 @@ pub fn Detector.hear(edit self, frame: Frame, is_driven: Bool) {
   }
 
   @recent += (activity * unit - @recent) >> recent_shift
-  ratio = if @is_active() { release_ratio } else { trigger_ratio }
+  ratio = if @active_for > 0 { release_ratio } else { trigger_ratio }
   if @recent > ratio * @background {
     @active_for = hold_samples
   } else if @active_for > 0 {
@@ -92,5 +123,50 @@ pub fn Detector.hear(edit self, frame: Frame, is_driven: Bool) {
   // A mass that's locked or on its stop is silent, and would make the site seem quieter than it is.
   if not frame.any(reading => reading.is_switch_closed or reading.is_at_stop()) {
     @learn_background()
+  }
+}
+
+// It's set to stay active until at least 10 s after frame `from`.
+spec fn Detector.is_held_since(self, from: Int) -> Bool {
+  @active_for + @listened.size - from >= 1000
+}
+
+// The second difference of one mass's velocity, in counts.
+spec fn bend(first: Reading, second: Reading, third: Reading) -> Int {
+  (first.velocity - 2 * second.velocity + third.velocity).abs()
+}
+
+// How rough the motion is at one frame, for the three masses together.
+spec fn roughness(frames: [Frame], at: Int) -> Int {
+  if not (2 <= at < frames.size) { return 0 }
+  (a, b, c) = (frames[at - 2], frames[at - 1], frames[at])
+  bend(a[0], b[0], c[0]) + bend(a[1], b[1], c[1]) + bend(a[2], b[2], c[2])
+}
+
+spec fn total_roughness(frames: [Frame], from: Int, to: Int) -> Int {
+  range_list(from, to).sum(at => roughness(frames, at))
+}
+
+// No background excuses this. It takes about 30 to 100 times the usual hum, by the site.
+spec fn is_violent_second(frames: [Frame], from: Int) -> Bool {
+  total_roughness(frames, from, from + 100) >= 7000 * 100
+}
+
+// There are at least 9 s of frames, and no violent second in the last 8.7 s.
+pub spec fn ends_in_calm(frames: [Frame]) -> Bool {
+  frames.size >= 900
+    and every from in frames.size - 870..=frames.size - 100 { not is_violent_second(frames, from) }
+}
+
+proof fn one_more_frame(frames: [Frame], next: Frame) {
+  claim every from in 0..=frames.size {
+    every to in from..=frames.size {
+      total_roughness(frames + [next], from, to) == total_roughness(frames, from, to)
+    }
+  }
+
+  claim every from in 0..=frames.size {
+    total_roughness(frames + [next], from, frames.size + 1)
+      == total_roughness(frames, from, frames.size) + roughness(frames + [next], frames.size)
   }
 }

@@ -1,5 +1,6 @@
 // Records at a site, and centers the masses again when they've drifted, but only in calm.
 import ./centering { Centering }
+import ./detector
 import ./instrument { Instrument, samples_per_second }
 import ./journal { Journal }
 import ./settling { Forecast }
@@ -23,6 +24,10 @@ pub fn record(edit station: Station, samples: Size) -> Bool {
   // No move starts while the detector is active, and nothing else drives the instrument.
   claim before centering.turn_motors(at_start, _) { not at_start.is_shaking() }
   claim never uses Instrument except [centering.turn_motors, Station.listen]
+
+  // The detector is deaf during a move, so its word has to be fresh: each move follows 9 s of
+  // listening, in which the ground wasn't violent.
+  claim before centering.turn_motors(at_start, _) { detector.ends_in_calm(at_start.listened()) }
 
   end = station.now + samples
   var under_way: Centering? = none, is_postponed = false, rest_until = 0, is_sound = true

@@ -46,6 +46,7 @@ pub fn predict(windows: [Window; 3]) -> Forecast {
 // Listens for `samples`, and returns each mass's mean position.
 pub fn average(edit station: Station, samples: Size) -> [Window; 3] {
   require samples > 0
+  claim station.listened().size == (old station).listened().size + samples
 
   var sums = [0; 3], touched_stop = [false; 3]
   for _ in 0..samples {
@@ -60,7 +61,15 @@ pub fn average(edit station: Station, samples: Size) -> [Window; 3] {
 
 // Watches the masses for 9 seconds.
 pub fn forecast(edit station: Station) -> [Forecast; 3] {
-  for _ in 0..swing_samples { _ = station.listen() }
+  claim station.listened().size == (old station).listened().size + 900
+
+  for _done in 0..swing_samples {
+    // This shortens the search for the proof.
+    invariant station.listened().size == (old station).listened().size + _done
+
+    _ = station.listen()
+  }
+
   first = average(edit station, window_samples)
   second = average(edit station, window_samples)
   third = average(edit station, window_samples)

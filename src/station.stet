@@ -82,6 +82,9 @@ pub fn Station.new() -> Station {
 
 pub fn Station.is_shaking(self) -> Bool { @detector.is_active() }
 
+// Every frame since a motor or the coil was last on.
+pub spec fn Station.listened(self) -> [Frame] { @detector.listened }
+
 // Samples are marked as out of service except between these two calls.
 pub fn Station.enter_service(edit self) { @is_in_service = true }
 
@@ -89,8 +92,9 @@ pub fn Station.leave_service(edit self) { @is_in_service = false }
 
 // Applies `drive` for one sample, records that sample, and returns its readings.
 pub fn Station.tick(edit self, drive: Drive) -> Frame {
-  // `drives` and `frames` are just what passed, and each drive gives one sample.
+  // The histories are just what passed, and each drive gives one sample.
   claim @drives == old @drives + [drive] and @frames == old @frames + [result]
+  claim @listened() == if drive is :idle { (old self).listened() + [result] } else { [] }
   claim before Instrument.exchange(sent) { sent == drive }
   claim last Instrument.exchange returned result
   claim Instrument.exchange.calls.size == 1 and Recorder.write.calls.size == 1

@@ -64,6 +64,7 @@ pub fn run(samples: Size) -> Outcome {
   // One station sees every drive, so its marks leave none out.
   claim Station.new.calls.size == 1
   claim never uses Instrument except [Station.tick]
+  claim never uses Station.tick except [setup.run, routine.record, clamps.lock]
   claim never uses Recorder.write except [Station.tick]
 
   var station = Station.new()
