@@ -32,8 +32,23 @@ fn Centering.at_fault(self, off_center: Masses) -> Masses {
   if failed.has(true) { failed } else { off_center }
 }
 
+// The mass will settle within 200 mV, is within 500 mV already, and hasn't touched a stop.
+spec fn is_centered(forecast: Forecast) -> Bool {
+  -200 <= forecast.settled <= 200 and -500 <= forecast.current <= 500 and not forecast.touched_stop
+}
+
+pub spec fn all_centered(forecasts: [Forecast; 3]) -> Bool {
+  every i in 0..3 { is_centered(forecasts[i]) }
+}
+
 // A round in which the ground shook isn't held against the motors.
 pub fn Centering.plan(edit self, forecasts: [Forecast; 3], now: Size, is_shaking: Bool) -> Plan {
+  // It succeeds if, and only if, all three masses are centered, and says where they'll settle.
+  claim (result is :finish(:centered(_))) == all_centered(forecasts)
+  claim if result is :finish(:centered(positions)) {
+    every i in 0..3 { positions[i] == forecasts[i].settled }
+  }
+
   // A failure always names a mass, and the team waits no more than 14 calm rounds for the verdict.
   claim if result is :finish(:stuck(masses)) { masses.has(true) }
   claim if result is :turn(_) {
@@ -74,6 +89,12 @@ pub fn turn_motors(edit station: Station, steps: [Int; 3]) {
 // The first centering at a site, which doesn't wait for calm, since the team is waiting for it.
 // Returns none if the ground is still shaking too much at `deadline`.
 pub fn center_at_once(edit station: Station, deadline: Size) -> Outcome? {
+  claim (result is some(:centered(_)))
+    == (last settling.forecast returned forecasts and all_centered(forecasts))
+
+  // No move follows the forecast that found them centered.
+  claim if result is not none { station.listened().size >= 900 }
+
   var centering = Centering.new()
   loop {
     forecasts = settling.forecast(edit station)

@@ -15,6 +15,9 @@ const held_counts = 50
 
 // Opens the clamps, and returns the masses that are still locked.
 pub fn unlock(edit station: Station) -> Masses {
+  claim last Instrument.exchange returned frame
+    and every i in 0..3 { result[i] == frame[i].is_switch_closed }
+
   station.hold(:open_clamps(all_masses), stroke_samples)
   triples.map(station.listen(), reading => reading.is_switch_closed)
 }

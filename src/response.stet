@@ -23,7 +23,21 @@ fn Response.is_in_range(self) -> Bool {
   4.5 <= @period <= 5.5 and 0.6 <= @damping <= 0.8 and 1500.0 <= @push_millivolts <= 2500.0
 }
 
+// The limits in NOTES.md.
+pub spec fn passes(found: Response) -> Bool {
+  4.5 <= found.period <= 5.5
+    and 0.6 <= found.damping <= 0.8
+    and 1500.0 <= found.push_millivolts <= 2500.0
+    and found.misfit <= 0.15
+}
+
+pub spec fn all_pass(responses: [Response; 3]) -> Bool {
+  every i in 0..3 { passes(responses[i]) }
+}
+
 pub fn Response.verdict(self) -> Verdict {
+  claim (result is :good) == passes(self)
+
   if not (@misfit <= 0.15) { return :unclear }
   if @is_in_range() { :good } else { :out_of_range }
 }

@@ -29,6 +29,9 @@ pub fn record(edit station: Station, samples: Size) -> Bool {
   // listening, in which the ground wasn't violent.
   claim before centering.turn_motors(at_start, _) { detector.ends_in_calm(at_start.listened()) }
 
+  // Every sample of the recording is in service, if the station was.
+  claim before Recorder.write(sample) { sample.marks.out_of_service != (old station).is_in_service }
+
   end = station.now + samples
   var under_way: Centering? = none, is_postponed = false, rest_until = 0, is_sound = true
   while end - station.now >= longest_round {

@@ -1,7 +1,7 @@
 // Gets the instrument ready to record: it unlocks the masses, centers them and tests them.
 import ./centering
 import ./clamps
-import ./instrument { Axis, axes_of, samples_per_second }
+import ./instrument { Axis, Instrument, axes_of, samples_per_second }
 import ./journal { Journal }
 import ./pulse
 import ./response { Response }
@@ -15,6 +15,21 @@ const most_calm_pulses = 3
 
 // Returns whether the instrument is fit to record. If it isn't, the journal says why.
 pub fn run(edit station: Station) -> Bool {
+  // It succeeds if, and only if, all three masses passed their latest pulse.
+  claim result == (last pulse.measure returned responses and response.all_pass(responses))
+
+  // They were unlocked and centered for it, with no move since.
+  claim before pulse.measure(at_start) {
+    last clamps.unlock returned [false, false, false]
+      and last centering.center_at_once returned some(:centered(_))
+      and at_start.listened().size >= 900
+  }
+
+  // Nothing drives the instrument after the pulse that passed.
+  claim before Instrument.exchange(_) {
+    not (last pulse.measure returned responses and response.all_pass(responses))
+  }
+
   still_locked = axes_of(clamps.unlock(edit station))
   for axis in still_locked { Journal.note(station.now, :still_locked(axis)) }
   if not still_locked.is_empty() { return false }

@@ -57,6 +57,9 @@ pub fn run(samples: Size) -> Outcome {
   // It goes into service only after a good setup, and from then on no move starts while the
   // shaking detector is active.
   claim before Station.enter_service(_) { last setup.run returned true }
+  claim before setup.run(at_start) { not at_start.is_in_service }
+  claim before routine.record(at_start, _) { at_start.is_in_service }
+  claim before clamps.lock(at_start) { not at_start.is_in_service }
   claim before centering.turn_motors(at_start, _) {
     not Station.enter_service called or not at_start.is_shaking()
   }
