@@ -1,5 +1,5 @@
 // Centers the three masses side by side, so that it takes no longer than centering one.
-import ./instrument { Instrument, Masses, Millivolts, Step, axes_of }
+import ./instrument { Axis, Instrument, Masses, Millivolts, Step, axes_of, in_order }
 import ./journal { Journal }
 import ./motor_check { MotorCheck }
 import ./search { Search }
@@ -22,6 +22,8 @@ pub type Plan = turn([Int; 3]) | finish(Outcome)
 pub type Centering { searches: [Search; 3], checks: [MotorCheck; 3], rounds: Int = 0 }
 
 pub fn Centering.new() -> Centering {
+  claim result.rounds == 0 and every i in 0..3 { result.checks[i].strikes == 0 }
+
   Centering { searches: [Search.new(); 3], checks: [MotorCheck.new(); 3] }
 }
 
@@ -41,6 +43,10 @@ pub spec fn all_centered(forecasts: [Forecast; 3]) -> Bool {
   every i in 0..3 { is_centered(forecasts[i]) }
 }
 
+spec fn has_failed(check: MotorCheck, forecast: Forecast) -> Bool {
+  check.strikes >= 2 or (check.strikes == 1 and not is_centered(forecast))
+}
+
 // A round in which the ground shook isn't held against the motors.
 pub fn Centering.plan(edit self, forecasts: [Forecast; 3], now: Size, is_shaking: Bool) -> Plan {
   // It succeeds if, and only if, all three masses are centered, and says where they'll settle.
@@ -53,6 +59,25 @@ pub fn Centering.plan(edit self, forecasts: [Forecast; 3], now: Size, is_shaking
   claim if result is :finish(:stuck(masses)) { masses.has(true) }
   claim if result is :turn(_) {
     @rounds == old @rounds + Int(not is_shaking) and @rounds < 14
+  }
+
+  // A mass earns a strike only by ignoring its own motor, as seen in calm.
+  claim every i in 0..3 {
+    (@checks[i].strikes > old @checks[i].strikes)
+      == (not is_shaking and (old @checks[i]).is_ignored(forecasts[i], now))
+  }
+
+  // If any motor has failed, it names just those that have. So a mass with no strike is never
+  // blamed for another's fault. Otherwise it names just the masses that are off center.
+  claim if result is :finish(:stuck(masses)) {
+    every i in 0..3 {
+      masses[i]
+        == if any j in 0..3 { has_failed(@checks[j], forecasts[j]) } {
+          has_failed(@checks[i], forecasts[i])
+        } else {
+          not is_centered(forecasts[i])
+        }
+    }
   }
 
   var steps = [0; 3], off_center = [false; 3]
@@ -92,6 +117,8 @@ pub fn center_at_once(edit station: Station, deadline: Size) -> Outcome? {
   claim (result is some(:centered(_)))
     == (last settling.forecast returned forecasts and all_centered(forecasts))
 
+  claim given_up_on() == if result is some(:stuck(masses)) { in_order(masses) } else { [] }
+
   // No move follows the forecast that found them centered.
   claim if result is not none { station.listened().size >= 900 }
 
@@ -106,7 +133,27 @@ pub fn center_at_once(edit station: Station, deadline: Size) -> Outcome? {
   }
 }
 
+// The masses that each failed centering so far has given up on, once each and in order.
+pub spec fn given_up_on() -> [Axis] {
+  Centering.plan.calls.flat_map(call => if call.result is some(:finish(:stuck(masses))) {
+    in_order(masses)
+  } else {
+    []
+  })
+}
+
+// The masses that the journal has said couldn't be centered.
+pub spec fn named() -> [Axis] {
+  Journal.note.calls.flat_map(call => if call.args.event is :not_centered(axis) {
+    [axis]
+  } else {
+    []
+  })
+}
+
 pub fn report(now: Size, outcome: Outcome) {
+  claim named() == if outcome is :stuck(masses) { in_order(masses) } else { [] }
+
   match outcome {
     :centered(positions) => Journal.note(now, :centered(positions))
     :stuck(masses) => for axis in axes_of(masses) { Journal.note(now, :not_centered(axis)) }

@@ -12,6 +12,8 @@ pub table Axis | label: Str {
   w            | "W"
 }
 
+claim Axis.u.label == "U" and Axis.v.label == "V" and Axis.w.label == "W"
+
 // A mass's velocity against the frame, from a 24-bit digitizer. One count is 1 nm/s.
 pub const full_scale = 8_388_607
 pub type Counts = Int where -full_scale <= it <= full_scale

@@ -22,6 +22,8 @@ pub port Journal {
 }
 
 fn describe_response(axis: Axis, found: Response) -> Text {
+  claim result.ends_with(" mV") or result.ends_with(" pulse")
+
   figures = "period {found.period.to_fixed(2)} s, damping {found.damping.to_fixed(3)}, "
     + "push {found.push_millivolts.to_fixed(0)} mV"
   match found.verdict() {
@@ -51,10 +53,18 @@ fn Event.text(self) -> Text {
 
 // Puts the time since arrival before the event, as in "0:01:05  unlocked".
 pub fn line(now: Size, event: Event) -> Text {
+  // No other event could be taken for "ready to carry". A proof can't see how a float is written.
   claim result.ends_with("ready to carry") == (event is :ready_to_carry)
   claim if event is not :tested(_, _) { result.contains("ready") == (event is :ready_to_carry) }
+
+  // Each of these faults has its own words, and its mass's letter.
   claim if event is :not_locked(axis) {
     result.ends_with("  DO NOT CARRY: {axis.label} isn't confirmed locked")
+  }
+
+  claim result.ends_with("couldn't be centered") == (event is :not_centered(_))
+  claim if event is :not_centered(axis) {
+    result.ends_with("  FAULT: {axis.label} couldn't be centered")
   }
 
   seconds = now / samples_per_second

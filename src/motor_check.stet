@@ -23,8 +23,9 @@ pub type MotorCheck {
   last: Sighting? = none,
   steps: Int = 0,  // since `last`, with up positive
   moves: Int = 0,  // since `last`
-  strikes: Int = 0,
+  pub readonly strikes: Int = 0,
 }
+  claim @strikes >= -1
 
 pub fn MotorCheck.new() -> MotorCheck { MotorCheck {} }
 
@@ -44,8 +45,30 @@ fn off_course(earlier: Sighting, later: Sighting) -> Int {
   )
 }
 
+// The mass is within `millivolts` of where the pace of either forecast would have taken it.
+spec fn kept_course(earlier: Sighting, later: Sighting, millivolts: Int) -> Bool {
+  travel = later.forecast.current - earlier.forecast.current
+  samples = later.now - earlier.now
+  (travel - earlier.forecast.pace * samples / 400).abs() <= millivolts
+    and (travel - later.forecast.pace * samples / 400).abs() <= millivolts
+}
+
+// Since the last calm forecast, the motor was turned by more than a sound one could lose, and yet
+// the mass kept its course to within a millivolt for each step.
+pub spec fn MotorCheck.is_ignored(self, forecast: Forecast, now: Size) -> Bool {
+  @last is some(last)
+    and @steps.abs() > 30 * @moves
+    and kept_course(last, Sighting { forecast, now }, @steps.abs())
+}
+
 // Judges the moves since the last call. The forecast has to have been made in calm.
 pub fn MotorCheck.observe(edit self, forecast: Forecast, now: Size) {
+  claim if (old self).is_ignored(forecast, now) {
+    @strikes == old @strikes + 1
+  } else {
+    old @strikes - 1 <= @strikes <= old @strikes
+  }
+
   sighting = Sighting { forecast, now }
   steps = @steps.abs()
   if @last is some(last) and steps > @moves * most_lost_steps {

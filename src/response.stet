@@ -24,15 +24,22 @@ fn Response.is_in_range(self) -> Bool {
 }
 
 // The limits in NOTES.md.
-pub spec fn passes(found: Response) -> Bool {
+spec fn has_good_figures(found: Response) -> Bool {
   4.5 <= found.period <= 5.5
     and 0.6 <= found.damping <= 0.8
     and 1500.0 <= found.push_millivolts <= 2500.0
-    and found.misfit <= 0.15
 }
+
+spec fn passes(found: Response) -> Bool { has_good_figures(found) and found.misfit <= 0.15 }
 
 pub spec fn all_pass(responses: [Response; 3]) -> Bool {
   every i in 0..3 { passes(responses[i]) }
+}
+
+// A mass passed, and all that didn't had figures out of range.
+pub spec fn tells_apart(responses: [Response; 3]) -> Bool {
+  (any i in 0..3 { passes(responses[i]) })
+    and every i in 0..3 { passes(responses[i]) or not has_good_figures(responses[i]) }
 }
 
 pub fn Response.verdict(self) -> Verdict {
@@ -45,6 +52,8 @@ pub fn Response.verdict(self) -> Verdict {
 // Whether a pulse shows which masses are sound. Shaking blurs all three responses alike, so if one
 // passes, the figures of all can be trusted. But one that fails only by its blur settles nothing.
 pub fn is_conclusive(responses: [Response; 3]) -> Bool {
+  claim result == tells_apart(responses)
+
   responses.any(found => found.verdict() is :good)
     and responses.all(found => found.verdict() is :good or not found.is_in_range())
 }

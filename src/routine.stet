@@ -29,12 +29,19 @@ pub fn record(edit station: Station, samples: Size) -> Bool {
   // listening, in which the ground wasn't violent.
   claim before centering.turn_motors(at_start, _) { detector.ends_in_calm(at_start.listened()) }
 
+  // The team is told of every centering that fails, and of no other.
+  claim centering.named() == centering.given_up_on()
+  claim result == (centering.given_up_on().size == 0)
+
   // Every sample of the recording is in service, if the station was.
   claim before Recorder.write(sample) { sample.marks.out_of_service != (old station).is_in_service }
 
   end = station.now + samples
   var under_way: Centering? = none, is_postponed = false, rest_until = 0, is_sound = true
   while end - station.now >= longest_round {
+    invariant centering.named() == centering.given_up_on()
+    invariant is_sound == (centering.given_up_on().size == 0)
+
     if Recorder.has_failed() { return is_sound }
     forecasts = settling.forecast(edit station)
     if under_way is none and (station.now < rest_until or not has_drifted(forecasts)) { continue }

@@ -13,6 +13,10 @@ const deadline = 30 * 60 * samples_per_second
 // The detector is deaf while the coil is on, so one bad result in calm doesn't condemn a mass.
 const most_calm_pulses = 3
 
+spec fn were_told_apart() -> Bool {
+  any pulse.measure returned responses { response.tells_apart(responses) }
+}
+
 // Returns whether the instrument is fit to record. If it isn't, the journal says why.
 pub fn run(edit station: Station) -> Bool {
   // It succeeds if, and only if, all three masses passed their latest pulse.
@@ -25,19 +29,47 @@ pub fn run(edit station: Station) -> Bool {
       and at_start.listened().size >= 900
   }
 
+  // Each mass is reported with its own figures. Once a pulse has told the sound masses from the
+  // faulty ones, they're from such a pulse, so that a blurred one can't blame a sound mass.
+  claim before Journal.note(_, event) {
+    if event is :tested(axis, found) {
+      any pulse.measure returned responses {
+        identical(found, responses[Int(axis)])
+          and (response.tells_apart(responses) or not were_told_apart())
+      }
+    }
+  }
+
+  // The team is told of a centering that fails, and of no other.
+  claim centering.named() == centering.given_up_on()
+  claim if result { centering.given_up_on().size == 0 }
+
   // Nothing drives the instrument after the pulse that passed.
   claim before Instrument.exchange(_) {
     not (last pulse.measure returned responses and response.all_pass(responses))
   }
 
   still_locked = axes_of(clamps.unlock(edit station))
-  for axis in still_locked { Journal.note(station.now, :still_locked(axis)) }
+  for axis in still_locked {
+    invariant centering.named() == []
+
+    Journal.note(station.now, :still_locked(axis))
+  }
+
   if not still_locked.is_empty() { return false }
   Journal.note(station.now, :unlocked)
 
   // Each pulse follows a centering, since the masses drift during a wait for calm.
   var calm_pulses = 0, last_conclusive: [Response; 3]? = none
   loop {
+    invariant centering.named() == [] and centering.given_up_on() == []
+    invariant if last_conclusive is some(kept) {
+      response.tells_apart(kept)
+        and any pulse.measure returned responses { identical(kept, responses) }
+    } else {
+      not were_told_apart()
+    }
+
     outcome = centering.center_at_once(edit station, deadline) else break
     centering.report(station.now, outcome)
     if outcome is :stuck(_) { return false }
@@ -50,6 +82,8 @@ pub fn run(edit station: Station) -> Bool {
       // One mass's fault has the pulse repeated for all, and shaking may spoil the last of those.
       reported = last_conclusive else responses
       for axis in Axis.all {
+        invariant centering.named() == []
+
         Journal.note(station.now, :tested(axis, reported[Int(axis)]))
       }
 

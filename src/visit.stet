@@ -14,6 +14,9 @@ pub type Outcome =
 
 // Returns false if there was a fault.
 fn work(edit station: Station, samples: Size) -> Bool {
+  claim centering.named() == centering.given_up_on()
+  claim if result { centering.given_up_on().size == 0 }
+
   if not setup.run(edit station) { return false }
   Journal.note(station.now, :recording)
   station.enter_service()
@@ -30,6 +33,8 @@ fn report_locks(now: Size, loose: Masses) {
     } else {
       in_order(loose).map(axis => Event.not_locked(axis))
     }
+
+  claim centering.named() == []
 
   for axis in axes_of(loose) { Journal.note(now, :not_locked(axis)) }
   if not loose.has(true) { Journal.note(now, :ready_to_carry) }
@@ -63,6 +68,10 @@ pub fn run(samples: Size) -> Outcome {
   claim before centering.turn_motors(at_start, _) {
     not Station.enter_service called or not at_start.is_shaking()
   }
+
+  // The journal names just the masses that a centering gave up on, once each time and in order.
+  claim centering.named() == centering.given_up_on()
+  claim if result is :sound { centering.given_up_on().size == 0 }
 
   // One station sees every drive, so its marks leave none out.
   claim Station.new.calls.size == 1
