@@ -58,6 +58,24 @@ pub fn find_loose(edit station: Station) -> Masses {
 
 // Closes the clamps, and returns the masses that couldn't be confirmed locked.
 pub fn lock(edit station: Station) -> Masses {
+  // Each check follows 3 s of closing, and it gives up only after six.
+  claim before find_loose(_) {
+    last Station.hold(_, drive, samples) returned _ and drive is :close_clamps and samples >= 300
+  }
+
+  claim last find_loose returned result
+  claim if result.has(true) { find_loose.calls.size == 6 }
+
+  // It never opens a clamp that holds its mass, and never ends with one being opened.
+  claim before Instrument.exchange(drive) {
+    if drive is :open_clamps(opened) {
+      last find_loose returned opened and find_loose.calls.size < 6
+    }
+  }
+
+  // Nothing drives the instrument once all three are confirmed.
+  claim before Instrument.exchange(_) { not find_loose returned [false, false, false] }
+
   var tries = 0
   loop {
     station.hold(:close_clamps, stroke_samples)

@@ -162,5 +162,8 @@ pub fn Station.listen(edit self) -> Frame {
 
 // Applies one drive for a number of samples.
 pub fn Station.hold(edit self, drive: Drive, samples: Size) {
+  claim Instrument.exchange.calls.size == samples
+  claim before Instrument.exchange(sent) { sent == drive }
+
   for _ in 0..samples { _ = @tick(drive) }
 }
