@@ -2,7 +2,7 @@
 import ./instrument { Axis, Instrument, Masses, Millivolts, Step, axes_of, in_order }
 import ./journal { Journal }
 import ./motor_check { MotorCheck }
-import ./search { Search }
+import ./search { Search, Steps }
 import ./settling { Forecast }
 import ./station { Station }
 import ./triples
@@ -16,7 +16,7 @@ const most_rounds = 14
 pub type Outcome = centered([Millivolts; 3]) | stuck(Masses)
 
 // The steps are for each motor, with up positive.
-pub type Plan = turn([Int; 3]) | finish(Outcome)
+pub type Plan = turn([Steps; 3]) | finish(Outcome)
 
 // One centering, which goes in rounds of a forecast and a move.
 pub type Centering { searches: [Search; 3], checks: [MotorCheck; 3], rounds: Int = 0 }
@@ -80,7 +80,7 @@ pub fn Centering.plan(edit self, forecasts: [Forecast; 3], now: Size, is_shaking
     }
   }
 
-  var steps = [0; 3], off_center = [false; 3]
+  var steps: [Steps; 3] = [0; 3], off_center = [false; 3]
   for i, forecast in forecasts {
     steps[i] = @searches[i].next_steps(forecast.settled)
     off_center[i] =
@@ -97,12 +97,12 @@ pub fn Centering.plan(edit self, forecasts: [Forecast; 3], now: Size, is_shaking
   if @rounds >= most_rounds { :finish(:stuck(@at_fault(off_center))) } else { :turn(steps) }
 }
 
-fn step_after(done: Int, steps: Int) -> Step {
+fn step_after(done: Int, steps: Steps) -> Step {
   if done >= steps.abs() { :stay } else if steps > 0 { :up } else { :down }
 }
 
 // Starts the three motors together, and turns each by its steps.
-pub fn turn_motors(edit station: Station, steps: [Int; 3]) {
+pub fn turn_motors(edit station: Station, steps: [Steps; 3]) {
   // It's one move, with no pause after which a second could start.
   claim before Instrument.exchange(drive) { drive is :motors(_) }
 

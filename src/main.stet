@@ -2,6 +2,10 @@
 //
 // Makes one visit to a simulated site. The samples go to standard output, and the journal to
 // standard error.
+
+// A panic would end the visit with the masses loose.
+must only panic explicitly
+
 import cli
 import io
 import ./instrument { Axis, Instrument, samples_in }

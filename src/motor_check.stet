@@ -1,6 +1,7 @@
 // Tells whether a mass follows its motor. Being off center doesn't show that, since a sound mass
 // keeps drifting out, and a jammed one may drift in. So this asks of each move whether the mass
 // kept the course that it was already on.
+import ./search { Steps }
 import ./settling { Forecast }
 
 // A sound motor may lose this many steps of a move, to sticking and backlash.
@@ -21,22 +22,23 @@ type Sighting { forecast: Forecast, now: Size }
 
 pub type MotorCheck {
   last: Sighting? = none,
-  steps: Int = 0,  // since `last`, with up positive
-  moves: Int = 0,  // since `last`
+  steps: i128 = 0,  // since `last`, with up positive. Shaking can add moves without limit.
+  moves: Size = 0,  // since `last`
   pub readonly strikes: Int = 0,
 }
   claim @strikes >= -1
+  claim -1500 * @moves <= @steps <= 1500 * @moves
 
 pub fn MotorCheck.new() -> MotorCheck { MotorCheck {} }
 
-pub fn MotorCheck.add_move(edit self, steps: Int) {
+pub fn MotorCheck.add_move(edit self, steps: Steps) {
   @steps += steps
   if steps != 0 { @moves += 1 }
 }
 
 // A mass that only drifts has one pace at both sightings, and on the way between them. Returns how
 // far it is from that, in millivolts.
-fn off_course(earlier: Sighting, later: Sighting) -> Int {
+fn off_course(earlier: Sighting, later: Sighting) -> i128 {
   travel = later.forecast.current - earlier.forecast.current
   samples = later.now - earlier.now
   max(
@@ -87,5 +89,5 @@ pub fn MotorCheck.observe(edit self, forecast: Forecast, now: Size) {
 
 // Ending off center is a strike too, but never enough by itself.
 pub fn MotorCheck.has_failed(self, is_off_center: Bool) -> Bool {
-  @strikes + Int(is_off_center) >= failing_strikes
+  @strikes >= failing_strikes - Int(is_off_center)
 }

@@ -93,6 +93,8 @@ fn draw_shape(edit shape: [F64], period: F64, damping: F64) {
 
 // The best fit that has this period and damping. `shape` is scratch space.
 fn fit_push(motion: [F64], edit shape: [F64], period: F64, damping: F64) -> Response {
+  require motion.size == shape.size
+
   draw_shape(edit shape, period, damping)
   overlap = math.dot(motion, shape)
   push = overlap / math.dot(shape, shape)

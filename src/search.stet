@@ -11,6 +11,9 @@ const most_millivolts_per_step = 13
 const sticking_steps = 5
 const backlash_steps = 12
 
+// One move of a motor, with up positive.
+pub type Steps = Int where -1500 <= it <= 1500
+
 // How far a mass is from its center, on either side.
 type Distance = Int where 0 < it <= stop_millivolts
 
@@ -39,7 +42,7 @@ fn Search.narrowed(self, distance: Distance, has_crossed: Bool) -> FarEnd? {
 }
 
 // Takes where the mass will settle, and returns the steps to turn its motor by, with up positive.
-pub fn Search.next_steps(edit self, settled: Millivolts) -> Int {
+pub fn Search.next_steps(edit self, settled: Millivolts) -> Steps {
   // A mass is left alone once it's within 200 mV, and is otherwise only moved toward its center.
   claim (result == 0) == (-200 <= settled <= 200)
   claim if settled > 200 { result < 0 }

@@ -18,7 +18,9 @@ pub data Forecast {
 }
 
 // The millivolts that the mass would go in `samples`, if it kept its pace.
-pub fn Forecast.travel_in(self, samples: Int) -> Int { @pace * samples / (2 * window_samples) }
+pub fn Forecast.travel_in(self, samples: Int) -> i128 {
+  i128(@pace) * samples / (2 * window_samples)
+}
 
 // Creep is exponential, so each change from one window to the next is the same fraction of the one
 // before, and what's left is the sum of a geometric series (Aitken's extrapolation).
@@ -45,11 +47,13 @@ pub fn predict(windows: [Window; 3]) -> Forecast {
 
 // Listens for `samples`, and returns each mass's mean position.
 pub fn average(edit station: Station, samples: Size) -> [Window; 3] {
-  require samples > 0
+  require 0 < samples <= window_samples
   claim station.listened().size == (old station).listened().size + samples
 
   var sums = [0; 3], touched_stop = [false; 3]
-  for _ in 0..samples {
+  for _done in 0..samples {
+    invariant every i in 0..3 { sums[i].abs() <= _done * stop_millivolts }
+
     for i, reading in station.listen() {
       sums[i] += reading.position
       touched_stop[i] = touched_stop[i] or reading.is_at_stop()

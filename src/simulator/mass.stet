@@ -3,7 +3,7 @@ import math { tau }
 import random
 import ../instrument { Axis, Drive, Reading, Step, full_scale, stop_millivolts }
 import ./ground { step_seconds, uniform }
-import ./mechanics { Clamp, Motor }
+import ./mechanics { Backlash, Clamp, Motor }
 import ./oscillator { Oscillator }
 
 const millivolt = 100.0
@@ -33,7 +33,7 @@ pub data Build {
   millivolts_per_step: F64,
   millivolts_per_degree: F64,
   offset_millivolts: F64,  // from the site's tilt and the last site's adjustment
-  backlash_steps: Int,
+  backlash_steps: Backlash,
   clamp_stroke: Int,
 }
 
@@ -69,6 +69,7 @@ pub type Mass {
   creep_rate: F64,
   travel: F64 = 0.0,  // how far from the center the stops are
 }
+  claim @faults.size == Fault.all.size
 
 // A mass arrives locked.
 pub fn Mass.new(axis: Axis, build: Build, faults: [Fault], take rng: random.Rng) -> Mass {

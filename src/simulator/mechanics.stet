@@ -6,15 +6,18 @@ import ../instrument { Step }
 const screw_travel = 4000
 const most_stuck_steps = 10
 
+pub type Backlash = Int where 0 <= it <= screw_travel
+type Shaft = Int where -screw_travel <= it <= screw_travel
+
 pub type Motor {
   pub readonly screw: Int = 0,  // in steps
-  backlash: Int,
-  shaft: Int = 0,  // It drags the screw along once it's `backlash` steps away.
+  backlash: Backlash,
+  shaft: Shaft = 0,  // It drags the screw along once it's `backlash` steps away.
   last_step: Step = :stay,
   stuck_steps: Int = 0,
 }
 
-pub fn Motor.new(backlash: Int) -> Motor { Motor { backlash } }
+pub fn Motor.new(backlash: Backlash) -> Motor { Motor { backlash } }
 
 pub fn Motor.advance(edit self, step: Step, edit rng: random.Rng) {
   if step != @last_step { @stuck_steps = rng.below(most_stuck_steps + 1) }

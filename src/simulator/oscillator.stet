@@ -13,7 +13,8 @@ pub type Oscillator {
 
 // `period` and `step` are in seconds, and `damping` is a fraction of critical.
 pub fn Oscillator.new(period: F64, damping: F64, step: F64) -> Oscillator {
-  require period > 0.0, 0.0 <= damping < 1.0
+  // Oscillators are only made with the site, so this can't happen while a mass is unlocked.
+  if not (period > 0.0 and 0.0 <= damping < 1.0) { panic("it has to be an underdamped spring") }
 
   natural = tau / period
   decay = damping * natural
