@@ -105,6 +105,7 @@ fn step_after(done: Int, steps: Steps) -> Step {
 pub fn turn_motors(edit station: Station, steps: [Steps; 3]) {
   // It's one move, with no pause after which a second could start.
   claim before Instrument.exchange(drive) { drive is :motors(_) }
+  claim (old station).now <= station.now <= (old station).now + 1500
 
   for done in 0..max(steps[0].abs(), max(steps[1].abs(), steps[2].abs())) {
     _ = station.tick(:motors(triples.map(steps, count => step_after(done, count))))
@@ -118,6 +119,8 @@ pub fn center_at_once(edit station: Station, deadline: Size) -> Outcome? {
     == (last settling.forecast returned forecasts and all_centered(forecasts))
 
   claim given_up_on() == if result is some(:stuck(masses)) { in_order(masses) } else { [] }
+
+  claim if result is none { station.is_shaking() and station.now >= deadline }
 
   // No move follows the forecast that found them centered.
   claim if result is not none { station.listened().size >= 900 }

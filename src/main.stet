@@ -146,8 +146,8 @@ fn finish(edit output: Output, outcome: Outcome) -> u8 {
 }
 
 fn main() -> u8 {
-  // There's one visit, and its outcome decides the exit code.
-  claim visit.run.calls.size <= 1
+  // Valid options give one visit, and its outcome decides the exit code.
+  claim visit.run.calls.size == Int(cli.read<Options> returned _)
   claim after visit.run returned outcome { finish(outcome: outcome) returned result }
 
   options = cli.read<Options>("seismo") catch e { return cli.report(e) }

@@ -33,12 +33,16 @@ pub fn record(edit station: Station, samples: Size) -> Bool {
   claim centering.named() == centering.given_up_on()
   claim result == (centering.given_up_on().size == 0)
 
+  // It records for just as long as it's asked, unless samples are being lost.
+  claim Recorder.has_failed returned true or station.now == (old station).now + samples
+
   // Every sample of the recording is in service, if the station was.
   claim before Recorder.write(sample) { sample.marks.out_of_service != (old station).is_in_service }
 
   end = station.now + samples
   var under_way: Centering? = none, is_postponed = false, rest_until = 0, is_sound = true
   while end - station.now >= longest_round {
+    invariant station.now <= end
     invariant centering.named() == centering.given_up_on()
     invariant is_sound == (centering.given_up_on().size == 0)
 
@@ -73,6 +77,11 @@ pub fn record(edit station: Station, samples: Size) -> Bool {
     }
   }
 
-  while station.now < end { _ = station.listen() }
+  while station.now < end {
+    invariant station.now <= end
+
+    _ = station.listen()
+  }
+
   is_sound
 }

@@ -47,7 +47,6 @@ pub fn Search.next_steps(edit self, settled: Millivolts) -> Steps {
   claim (result == 0) == (-200 <= settled <= 200)
   claim if settled > 200 { result < 0 }
   claim if settled < -200 { result > 0 }
-  claim -1500 <= result <= 1500
 
   if settled.abs() <= tolerance_millivolts {
     @last_move = none

@@ -49,6 +49,7 @@ pub fn predict(windows: [Window; 3]) -> Forecast {
 pub fn average(edit station: Station, samples: Size) -> [Window; 3] {
   require 0 < samples <= window_samples
   claim station.listened().size == (old station).listened().size + samples
+  claim station.now == (old station).now + samples
 
   var sums = [0; 3], touched_stop = [false; 3]
   for _done in 0..samples {
@@ -66,10 +67,12 @@ pub fn average(edit station: Station, samples: Size) -> [Window; 3] {
 // Watches the masses for 9 seconds.
 pub fn forecast(edit station: Station) -> [Forecast; 3] {
   claim station.listened().size == (old station).listened().size + 900
+  claim station.now == (old station).now + 900
 
   for _done in 0..swing_samples {
     // This shortens the search for the proof.
     invariant station.listened().size == (old station).listened().size + _done
+    invariant station.now == (old station).now + _done
 
     _ = station.listen()
   }

@@ -22,7 +22,14 @@ pub fn run(edit station: Station) -> Bool {
   // It succeeds if, and only if, all three masses passed their latest pulse.
   claim result == (last pulse.measure returned responses and response.all_pass(responses))
 
-  // They were unlocked and centered for it, with no move since.
+  // It fails only for a clamp, a centering, three pulses, or shaking after half an hour.
+  claim result
+    or (last clamps.unlock returned still_locked and still_locked.has(true))
+    or centering.given_up_on().size > 0
+    or pulse.measure.calls.size >= 3
+    or (station.is_shaking() and station.now >= 30 * 60 * 100)
+
+  // The masses were unlocked and centered for each pulse, with no move since.
   claim before pulse.measure(at_start) {
     last clamps.unlock returned [false, false, false]
       and last centering.center_at_once returned some(:centered(_))
@@ -63,6 +70,7 @@ pub fn run(edit station: Station) -> Bool {
   var calm_pulses = 0, last_conclusive: [Response; 3]? = none
   loop {
     invariant centering.named() == [] and centering.given_up_on() == []
+    invariant calm_pulses <= pulse.measure.calls.size
     invariant if last_conclusive is some(kept) {
       response.tells_apart(kept)
         and any pulse.measure returned responses { identical(kept, responses) }
