@@ -1,6 +1,6 @@
 import random
 import ./fakes { Diary, Tape }
-import ./instrument { Axis, Drive, Frame, Masses, all_masses }
+import ./instrument { Axis, Drive, Frame, Masses, Reading, all_masses, full_scale, stop_millivolts }
 import ./channels
 import ./journal { Event }
 import ./response { Verdict }
@@ -199,6 +199,47 @@ test "when the recorder fails, the masses are locked early"
   _ = run(1_000_000)
   expect Recorder.samples.count(sample => not sample.marks.out_of_service) < 21_000
   expect Journal.events().last() == :ready_to_carry
+}
+
+type Breakdown = frozen(Frame) | flickering(Frame, Frame) | scrambled
+
+// From sample `breaks_at` on, its sensors give nonsense. It keeps every drive.
+type Broken {
+  site: Site,
+  breakdown: Breakdown,
+  breaks_at: Size,
+  rng: random.Rng,
+  drives: List<Drive> = [],
+}
+
+Broken is Instrument {
+  fn exchange(edit self, drive: Drive) -> Frame {
+    @drives.push(drive)
+    if @drives.size <= @breaks_at { return @site.advance(drive) }
+    match @breakdown {
+      :frozen(frame) => frame
+      :flickering(even, odd) => if @drives.size % 2 == 0 { even } else { odd }
+      :scrambled => triples.map([0, 1, 2], _ => Reading {
+        velocity: @rng.between(-full_scale, full_scale),
+        position: @rng.between(-stop_millivolts, stop_millivolts),
+        is_switch_closed: false,
+      })
+    }
+  }
+}
+
+// No proof says that a visit ends, and one that hung would leave the masses loose. The sensors
+// break in the first centering, in the test pulse or in the recording.
+test "whatever the sensors say, the visit ends by closing the clamps" (breakdown: Breakdown) {
+  set_time_limit(120s)
+  site = Site.new(Conditions { warming_degrees: 6.0 })
+  breaks_at = each(400, 6000, 7000)
+  with Instrument = Broken { site, breakdown, breaks_at, rng: random.new(1) } {
+    _ = run(30_000)
+    expect Instrument.drives.size < 36 * 60 * 100
+    expect Instrument.drives.last_items(400)
+      == List.filled(300, Drive.close_clamps) + List.filled(100, Drive.coil)
+  }
 }
 
 // This doesn't ask when a motor ran or how long a mark lasts. It compares the output with that of a

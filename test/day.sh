@@ -6,6 +6,7 @@ set -eu
 "$PROGRAM" --record 24h --shake 10m 1m 200 --shake 50m 10m 40 2> journal | awk -F, '
   NR == 1 { next }
   NF != 7 || $3 != $5 || $3 != $7 { print "the channels have different marks: " $0; exit 1 }
+  int($1 * 100 + 0.5) != NR - 2 { print "a row is missing or repeated: " $0; exit 1 }
   $3 ~ /M/ && $3 !~ /X/ && before !~ /M/ && before ~ /S/ { print "a move in shaking: " $0; exit 1 }
   $3 !~ /X/ { in_service++ }
   $3 == "-" { clean++ }
