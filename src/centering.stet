@@ -112,6 +112,14 @@ pub fn turn_motors(edit station: Station, steps: [Steps; 3]) {
   }
 }
 
+// These are what the latest forecast found, when it ended, and what the detector said then.
+pub spec fn is_latest(forecasts: [Forecast; 3], now: Size, is_shaking: Bool) -> Bool {
+  last settling.forecast(watched) returned found
+    and forecasts == found
+    and now == watched.now
+    and is_shaking == watched.is_shaking()
+}
+
 // The first centering at a site, which doesn't wait for calm, since the team is waiting for it.
 // Returns none if the ground is still shaking too much at `deadline`.
 pub fn center_at_once(edit station: Station, deadline: Size) -> Outcome? {
@@ -119,6 +127,10 @@ pub fn center_at_once(edit station: Station, deadline: Size) -> Outcome? {
     == (last settling.forecast returned forecasts and all_centered(forecasts))
 
   claim given_up_on() == if result is some(:stuck(masses)) { in_order(masses) } else { [] }
+
+  claim before Centering.plan(_, forecasts, now, is_shaking) {
+    is_latest(forecasts, now, is_shaking)
+  }
 
   claim if result is none { station.is_shaking() and station.now >= deadline }
 

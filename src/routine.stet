@@ -29,6 +29,11 @@ pub fn record(edit station: Station, samples: Size) -> Bool {
   // listening, in which the ground wasn't violent.
   claim before centering.turn_motors(at_start, _) { detector.ends_in_calm(at_start.listened()) }
 
+  // The motors are judged on what was really seen.
+  claim before Centering.plan(_, forecasts, now, is_shaking) {
+    centering.is_latest(forecasts, now, is_shaking)
+  }
+
   // The team is told of every centering that fails, and of no other.
   claim centering.named() == centering.given_up_on()
   claim result == (centering.given_up_on().size == 0)

@@ -22,11 +22,12 @@ pub fn run(edit station: Station) -> Bool {
   // It succeeds if, and only if, all three masses passed their latest pulse.
   claim result == (last pulse.measure returned responses and response.all_pass(responses))
 
-  // It fails only for a clamp, a centering, three pulses, or shaking after half an hour.
+  // It fails only for a clamp, a centering, three or more pulses that end with one in calm, or
+  // shaking after half an hour.
   claim result
     or (last clamps.unlock returned still_locked and still_locked.has(true))
     or centering.given_up_on().size > 0
-    or pulse.measure.calls.size >= 3
+    or (pulse.measure.calls.size >= 3 and not station.is_shaking())
     or (station.is_shaking() and station.now >= 30 * 60 * 100)
 
   // The masses were unlocked and centered for each pulse, with no move since.
@@ -70,7 +71,7 @@ pub fn run(edit station: Station) -> Bool {
   var calm_pulses = 0, last_conclusive: [Response; 3]? = none
   loop {
     invariant centering.named() == [] and centering.given_up_on() == []
-    invariant calm_pulses <= pulse.measure.calls.size
+    invariant calm_pulses <= pulse.measure.calls.size and calm_pulses < 3
     invariant if last_conclusive is some(kept) {
       response.tells_apart(kept)
         and any pulse.measure returned responses { identical(kept, responses) }
