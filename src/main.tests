@@ -14,6 +14,16 @@ test "it prints the samples, and tells the team when they can carry it" with sce
   })
 }
 
+test "the journal gives each mass its own figures" with scenarios {
+  with_tool(() => {
+    expect run_command("--record 1s").stderr.lines()[2..5] == [
+      "0:01:07  U responds well: period 5.10 s, damping 0.702, push 2001 mV",
+      "0:01:07  V responds well: period 5.19 s, damping 0.702, push 1997 mV",
+      "0:01:07  W responds well: period 4.79 s, damping 0.700, push 2002 mV",
+    ]
+  })
+}
+
 test "the exit code says whether there was a fault, and whether it can be carried" with scenarios {
   with_tool(() => {
     seized = run_command("--record 1s --fault v seized-clamp")

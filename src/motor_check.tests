@@ -25,6 +25,12 @@ test "a mass whose motor only just keeps up with its drift isn't blamed" {
   expect after(List.filled(14, (230, -38)), pace: 0).has_failed(true)
 }
 
+// That's about 4 mV for each step, by the next forecast.
+test "a move that the weakest motor follows makes up for one that seemed to be ignored" {
+  expect after([(700, -105), (700, 0)]).has_failed(true)
+  expect not after([(700, -105), (700, -105), (280, 0)]).has_failed(true)
+}
+
 test "steps that a sound motor could have lost aren't held against it" {
   expect not after(List.filled(14, (210, -30))).has_failed(true)
 

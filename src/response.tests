@@ -37,6 +37,17 @@ test "the last of the creep and a loud site move it by less than 2%" (seed: u8) 
   expect found.verdict() == :good
 }
 
+// No pendulum with these figures moves at 10 Hz, so the fit explains none of a hum there. The
+// motion is what's left once the creep's straight line is taken out.
+test "a pulse passes only if at most 15% of the motion is unexplained" {
+  (share, verdict) = each((0.14, Verdict.good), (0.16, Verdict.unclear))
+  var motion = readings(5.0, 0.7, _ => 0.0).map(counts => F64(counts))
+  detrend(edit motion)
+  power = math.dot(motion, motion) / 1000.0
+  hum = share * (2.0 * power / (1.0 - share * share)).sqrt()
+  expect fit(readings(5.0, 0.7, seconds => hum * (tau * 10.0 * seconds).sin())).verdict() == verdict
+}
+
 fn verdict_on(period: F64, damping: F64) -> Verdict {
   fit(readings(period, damping, _ => 0.0)).verdict()
 }

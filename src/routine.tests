@@ -39,6 +39,18 @@ test "a mass that drifts is centered again" with Instrument = drifting() {
   expect 48_000 < Instrument.starts[0] < 58_000
 }
 
+test "any mass is centered again, whichever way it drifts" {
+  var builds = [typical; 3]
+  i = each(0..3)
+  builds[i].millivolts_per_degree = 500.0
+  with Instrument = Site.with_builds(Conditions { warming_degrees: each(-20.0, 20.0) }, builds) {
+    expect record_for(12m)
+  }
+
+  [:drifted(before), :centered(after)] = Journal.events()[..] else panic("other events")
+  expect 2000 < before[i].abs() < 2050 and after[i].abs() <= 200
+}
+
 test "centering is postponed until the shaking is over"
     with Instrument = drifting([Shake { start: 7m, length: 4m, strength: 30.0 }]) {
   expect record_for(13m)

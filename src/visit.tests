@@ -153,6 +153,18 @@ test "a test pulse that fails names the faulty mass, and no sound one" (
   expect named == [axis]
 }
 
+// Each visit finds when the next pulse is, and the one after it has a jolt there too.
+test "pulses that the ground was heard to spoil don't count toward the three" {
+  var shakes = List<Shake>()
+  for spoiled in 0..=4 {
+    Journal.entries.clear()
+    with Instrument = Site.new(Conditions { shakes }) { expect run(0) == :sound }
+    pulses = Journal.entries.filter(entry => entry.1 is :centered(_))
+    expect pulses.size == spoiled + 1
+    shakes.push(Shake { start: 10ms * pulses[spoiled].0 + 6s, length: 2s, strength: 1000.0 })
+  }
+}
+
 test "the first centering doesn't wait for shaking to end" {
   shakes = [Shake { start: 0s, length: 1h, strength: 15.0 }]
   with Instrument = Site.new(Conditions { shakes }) { _ = run(0) }
