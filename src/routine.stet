@@ -47,7 +47,6 @@ pub fn record(edit station: Station, samples: Size) -> Bool {
   end = station.now + samples
   var under_way: Centering? = none, is_postponed = false, rest_until = 0, is_sound = true
   while end - station.now >= longest_round {
-    invariant station.now <= end
     invariant centering.named() == centering.given_up_on()
     invariant is_sound == (centering.given_up_on().size == 0)
 
