@@ -67,6 +67,13 @@ pub fn Centering.plan(edit self, forecasts: [Forecast; 3], now: Size, is_shaking
       == (not is_shaking and (old @checks[i]).is_ignored(forecasts[i], now))
   }
 
+  // The steps that it's judged on are those that its own motor was asked for, since the last calm.
+  claim if result is :turn(asked) {
+    every i in 0..3 {
+      @checks[i].steps == asked[i] + if is_shaking { old @checks[i].steps } else { 0 }
+    }
+  }
+
   // If any motor has failed, it names just those that have. So a mass with no strike is never
   // blamed for another's fault. Otherwise it names just the masses that are off center.
   claim if result is :finish(:stuck(masses)) {

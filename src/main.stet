@@ -104,7 +104,11 @@ Output is Recorder {
     if @buffer.size >= buffer_bytes { @flush() }
   }
 
-  fn has_failed(self) -> Bool { @is_incomplete }
+  fn has_failed(self) -> Bool {
+    claim result == @is_incomplete
+
+    @is_incomplete
+  }
 }
 
 type Messages {}

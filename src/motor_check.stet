@@ -22,8 +22,8 @@ type Sighting { forecast: Forecast, now: Size }
 
 pub type MotorCheck {
   last: Sighting? = none,
-  steps: i128 = 0,  // since `last`, with up positive. Shaking can add moves without limit.
-  moves: Size = 0,  // since `last`
+  pub readonly steps: i128 = 0,  // since `last`, with up positive. Shaking can keep adding moves.
+  moves: Size = 0,               // since `last`
   pub readonly strikes: Int = 0,
 }
   claim @strikes >= -1
@@ -32,6 +32,8 @@ pub type MotorCheck {
 pub fn MotorCheck.new() -> MotorCheck { MotorCheck {} }
 
 pub fn MotorCheck.add_move(edit self, steps: Steps) {
+  claim @moves == old @moves + Int(steps != 0) and @last == old @last
+
   @steps += steps
   if steps != 0 { @moves += 1 }
 }
@@ -65,6 +67,7 @@ pub spec fn MotorCheck.is_ignored(self, forecast: Forecast, now: Size) -> Bool {
 
 // Judges the moves since the last call. The forecast has to have been made in calm.
 pub fn MotorCheck.observe(edit self, forecast: Forecast, now: Size) {
+  claim @last == Sighting { forecast, now } and @moves == 0
   claim if (old self).is_ignored(forecast, now) {
     @strikes == old @strikes + 1
   } else {

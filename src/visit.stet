@@ -62,16 +62,24 @@ pub fn run(samples: Size) -> Outcome {
   // It goes into service only after a good setup, and from then on no move starts while the
   // shaking detector is active.
   claim before Station.enter_service(_) { last setup.run returned true }
-  claim before setup.run(at_start) { not at_start.is_in_service }
-  claim before routine.record(at_start, _) { at_start.is_in_service }
-  claim before clamps.lock(at_start) { not at_start.is_in_service }
   claim before centering.turn_motors(at_start, _) {
     not Station.enter_service called or not at_start.is_shaking()
   }
 
+  // A good setup is followed by the whole recording, and nothing else is in service.
+  claim routine.record.calls.size == Int(setup.run returned true)
+  claim before routine.record(at_start, asked) { at_start.is_in_service and asked == samples }
+  claim before setup.run(at_start) { not at_start.is_in_service }
+  claim before clamps.lock(at_start) { not at_start.is_in_service }
+  claim never uses Station.enter_service except [work]
+
+  // A visit is sound only if its setup succeeded, and no centering failed.
+  claim if result is :sound {
+    setup.run returned true and centering.given_up_on().size == 0
+  }
+
   // The journal names just the masses that a centering gave up on, once each time and in order.
   claim centering.named() == centering.given_up_on()
-  claim if result is :sound { centering.given_up_on().size == 0 }
 
   // One station sees every drive, so its marks leave none out.
   claim Station.new.calls.size == 1
