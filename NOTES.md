@@ -10,6 +10,8 @@
 - **Should shaking alone ever get a mass named?** Strong shaking that keeps coming back can use up a
   centering's 14 rounds, and a steady noise that has become the background can fail a test pulse.
   Sound masses are then named, since a visit with no faulty mass has to keep its journal.
+- **Should a signal or a closed pipe lock the masses first?** Rule 4 could be read so. As it is,
+  Ctrl-C or `| head` ends the command at once, with the masses loose and no "ready to carry".
 
 ## Rules that must always hold
 1. Routine centering never starts while the shaking detector is active.
