@@ -7,11 +7,32 @@ set -eu
 grep -q 'ready to carry$' journal
 test "$(cat code)" = 1
 
-# Ctrl-C comes during the recording. Writing to a file never has to wait.
-code=0
-timeout --preserve-status -s INT 1 "$PROGRAM" --record 1000h > /dev/null 2> journal || code=$?
-grep -q 'ready to carry$' journal
-test "$code" = 130
+# A pipe that's closed on the journal as well can't report the locking, but a loose mass still does.
+{ "$PROGRAM" --record 1000h --fault v slipping-clamp 2>&1 || echo $? > code; } | head > /dev/null
+test "$(cat code)" = 3
+
+# Sends the signal $1 during the recording, whose writes never have to wait.
+stop() {
+  signal=$1
+  shift
+  code=0
+  timeout --preserve-status -s "$signal" 1 "$PROGRAM" --record 1000h "$@" > /dev/null 2> journal ||
+    code=$?
+}
+
+# Each signal that asks a command to stop ends it by that signal, unless a mass is loose.
+ulimit -c 0
+for pair in HUP:129 INT:130 QUIT:131 TERM:143; do
+  stop "${pair%:*}"
+  grep -q 'ready to carry$' journal
+  grep -q 'the output is incomplete$' journal
+  test "$code" = "${pair#*:}"
+
+  stop "${pair%:*}" --fault v slipping-clamp
+  grep -q 'DO NOT CARRY: V' journal
+  test "$(grep -c ready journal)" = 0
+  test "$code" = 3
+done
 
 # The signal comes while the pipe is full, as it is under a pager.
 { timeout --preserve-status -s TERM 1 "$PROGRAM" 2> journal || echo $? > code; } | sleep 8
