@@ -10,8 +10,6 @@
 - **Should shaking alone ever get a mass named?** Strong shaking that keeps coming back can use up a
   centering's 14 rounds, and a steady noise that has become the background can fail a test pulse.
   Sound masses are then named, since a visit with no faulty mass has to keep its journal.
-- **Should a signal or a closed pipe lock the masses first?** Rule 4 could be read so. As it is,
-  Ctrl-C or `| head` ends the command at once, with the masses loose and no "ready to carry".
 
 ## Rules that must always hold
 1. Routine centering never starts while the shaking detector is active.
@@ -52,5 +50,7 @@
 - A fault in the setup ends the visit with nothing recorded in service. So does shaking that still
   prevents the setup half an hour after arrival.
 - A clamp that isn't confirmed is opened and closed again, for six tries in all.
-- If the output can't be written, the recording stops, the masses are locked and the exit code is 1.
-  A signal or a closed pipe ends the command at once, and it then never says "ready to carry".
+- If the output can't be written, as on a full disk or a closed pipe, the recording stops, the
+  masses are locked and the exit code is 1. A journal that's lost to a full disk changes nothing.
+- Ctrl-C, SIGTERM, SIGHUP and SIGQUIT stop the recording and the output, and the masses are locked.
+  A setup that's under way is finished first. Locking has 5 s of real time, and needs milliseconds.

@@ -10,7 +10,9 @@ pub type Tape { pub samples: List<Sample> = [], pub room: Size = 1 << 56 }
 pub Tape is Recorder {
   fn write(edit self, sample: Sample) { @samples.push(sample) }
 
-  fn has_failed(self) -> Bool { @samples.size >= @room }
+  fn flush(self) -> Recorder.flush {
+    if @samples.size >= @room { :failed } else { :done }
+  }
 }
 
 // Keeps each event, with the number of the sample that followed it.

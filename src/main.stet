@@ -9,6 +9,7 @@ must only panic explicitly
 import cli
 import io
 import sockets
+import tasks
 import ./instrument { Axis, Instrument, samples_in }
 import ./journal { Event, Journal }
 import ./rows
@@ -53,10 +54,8 @@ fn Options.conditions(self) -> Conditions {
   }
 }
 
-const buffer_bytes = 1 << 16
-
 // Writes the samples to standard output. After a failure it drops them, since the visit still has
-// to lock the masses.
+// to lock the masses. Once a signal has come, a write fails too.
 type Output {
   buffer: List<u8>,
   is_incomplete: Bool = false,
@@ -70,26 +69,24 @@ type Output {
         + @samples.flat_map(sample => rows.row_text(sample))
 
 // Nothing else writes to standard output, apart from `--help`.
-claim never uses Stdout except [Output.flush, cli.read, cli.report]
+claim never uses Stdout except [Output.write_rows, cli.read, cli.report]
 
-fn Output.flush(edit self) {
+fn Output.write_rows(edit self) {
   claim @buffer.is_empty() and @samples == old @samples
   claim if old @is_incomplete {
-    Stdout.write never called
+    io.write_stdout never called
   } else {
-    Stdout.write.calls.size == 1 and @written == old @written + old @buffer
+    io.write_stdout.calls.size == 1 and @written == old @written + old @buffer
   }
 
-  claim before Stdout.write(bytes) { bytes == old @buffer }
+  claim before io.write_stdout(bytes) { bytes == old @buffer }
 
   // A failure is never missed or forgotten.
-  claim after Stdout.write returned _ { Stdout.flush called }
-  claim @is_incomplete == (old @is_incomplete or Stdout.flush returned :failed(_))
+  claim @is_incomplete == (old @is_incomplete or io.write_stdout failed _)
 
   if not @is_incomplete {
-    Stdout.write(@buffer)
+    io.write_stdout(@buffer) catch _ { @is_incomplete = true }
     @written = proof_only(@written + @buffer)
-    @is_incomplete = Stdout.flush() is :failed(_)
   }
 
   @buffer.clear()
@@ -97,18 +94,19 @@ fn Output.flush(edit self) {
 
 Output is Recorder {
   fn write(edit self, sample: Sample) {
-    claim @samples == old @samples + [sample]
-    claim @is_incomplete == (old @is_incomplete or Stdout.flush returned :failed(_))
+    claim @samples == old @samples + [sample] and @is_incomplete == old @is_incomplete
 
     rows.add_row(edit @buffer, sample)
     @samples = proof_only(@samples + [sample])
-    if @buffer.size >= buffer_bytes { @flush() }
   }
 
-  fn has_failed(self) -> Bool {
-    claim result == @is_incomplete
+  fn flush(edit self) -> Recorder.flush {
+    claim @buffer.is_empty() and @samples == old @samples
+    claim @is_incomplete == (old @is_incomplete or io.write_stdout failed _)
+    claim (result is :done) == not @is_incomplete
 
-    @is_incomplete
+    @write_rows()
+    if @is_incomplete { :failed } else { :done }
   }
 }
 
@@ -134,7 +132,7 @@ claim never uses Stdout.write except [io.write_stdout, cli.read, cli.report]
 // Writes the last rows, and returns the exit code.
 fn finish(edit output: Output, outcome: Outcome) -> u8 {
   claim output.buffer.is_empty() and output.samples == (old output).samples
-  claim output.is_incomplete == ((old output).is_incomplete or Stdout.flush returned :failed(_))
+  claim output.is_incomplete == ((old output).is_incomplete or io.write_stdout failed _)
   claim before io.print_error(text) { not text.contains("ready") }
   claim never uses Log except [io.print_error]
 
@@ -143,8 +141,10 @@ fn finish(edit output: Output, outcome: Outcome) -> u8 {
   claim (result == 0) == (outcome is :sound and not output.is_incomplete)
   claim result is 0 | 1 | 3
 
-  output.flush()
-  if output.is_incomplete {
+  output.write_rows()
+  if output.is_incomplete and tasks.is_canceled() {
+    io.print_error("seismo: the visit was stopped, so the output is incomplete")
+  } else if output.is_incomplete {
     io.print_error("seismo: a write failed, so the output is incomplete")
   }
 
@@ -159,14 +159,23 @@ fn main() -> u8 {
   // Valid options give one visit, and its outcome decides the exit code.
   claim visit.run.calls.size == Int(cli.read<Options> returned _)
   claim after visit.run returned outcome { finish(outcome: outcome) returned result }
+  claim if result == 3 { Signals.exit_with_signal never called }
 
   options = cli.read<Options>("seismo") catch e { return cli.report(e) }
-  var output = Output { buffer: copy rows.header.bytes }
-  outcome = with Instrument = Site.new(options.conditions()),
-      Recorder = edit output,
-      Journal = (Messages {}) {
-    visit.run(samples_in(options.record))
-  }
 
-  finish(edit output, outcome)
+  // A signal cancels the visit's waits, and leaves it 5 s to lock the masses.
+  (exit_code, received) = sockets.until_signal([:int, :term, :hup, :quit], 5s, () => {
+    var output = Output { buffer: copy rows.header.bytes }
+    outcome = with Instrument = Site.new(options.conditions()),
+        Recorder = edit output,
+        Journal = (Messages {}) {
+      visit.run(samples_in(options.record))
+    }
+
+    finish(edit output, outcome)
+  })
+
+  // A shell expects the command to end by the signal, but a loose mass matters more.
+  if received is some(signal) and exit_code != 3 { Signals.exit_with_signal(signal) }
+  exit_code
 }

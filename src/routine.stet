@@ -19,7 +19,8 @@ fn has_drifted(forecasts: [Forecast; 3]) -> Bool {
   forecasts.any(forecast => forecast.current.abs() > drift_limit_millivolts)
 }
 
-// Records for `samples`, or until the recorder fails. Returns false if a centering failed.
+// Records for `samples`, or until the recorder fails or is canceled. Returns false if a centering
+// failed.
 pub fn record(edit station: Station, samples: Size) -> Bool {
   // No move starts while the detector is active, and nothing else drives the instrument.
   claim before centering.turn_motors(at_start, _) { not at_start.is_shaking() }
@@ -38,8 +39,9 @@ pub fn record(edit station: Station, samples: Size) -> Bool {
   claim centering.named() == centering.given_up_on()
   claim result == (centering.given_up_on().size == 0)
 
-  // It records for just as long as it's asked, unless samples are being lost.
-  claim Recorder.has_failed returned true or station.now == (old station).now + samples
+  // It records for just as long as it's asked, unless samples are being lost or it's told to stop.
+  claim (last Recorder.flush returned answer and answer is not :done)
+    or station.now == (old station).now + samples
 
   // Every sample of the recording is in service, if the station was.
   claim before Recorder.write(sample) { sample.marks.out_of_service != (old station).is_in_service }
@@ -50,7 +52,7 @@ pub fn record(edit station: Station, samples: Size) -> Bool {
     invariant centering.named() == centering.given_up_on()
     invariant is_sound == (centering.given_up_on().size == 0)
 
-    if Recorder.has_failed() { return is_sound }
+    if Recorder.flush() is not :done { return is_sound }
     forecasts = settling.forecast(edit station)
     if under_way is none and (station.now < rest_until or not has_drifted(forecasts)) { continue }
 

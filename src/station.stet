@@ -25,8 +25,10 @@ pub data Marks {
 pub data Sample { number: Size, channels: Channels, marks: Marks }
 
 pub port Recorder {
-  write(sample: Sample)
-  has_failed() readonly -> Bool  // If so, samples are being lost.
+  write(sample: Sample)  // It never waits, so nothing can hold up the locking.
+
+  // Passes on the samples so far. It's `:canceled` once the command has been told to stop.
+  flush() within forever -> done | failed
 }
 
 // It's unique, since a copy could run a motor that the original's marks would leave out.

@@ -56,8 +56,9 @@ pub fn run(samples: Size) -> Outcome {
   claim before report_locks(_, told) { last clamps.find_loose returned told }
   claim never uses Log except [Journal.note]
 
-  // However the visit went, it ends by locking.
+  // However the visit went, it ends by locking, which doesn't wait for the output.
   claim clamps.lock called
+  claim never uses Recorder.flush except [routine.record]
 
   // It goes into service only after a good setup, and from then on no move starts while the
   // shaking detector is active.
