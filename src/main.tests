@@ -121,6 +121,28 @@ test "a soft spring doesn't get the masses that passed their pulse blamed" with 
   })
 }
 
+// The options for `count` spells of shaking, a minute apart.
+fn trains(start: Duration, length: Duration, strength: Int, count: Int) -> Text {
+  List.filled_by(count, i => "--shake {start + 1m * i} {length} {strength}").join(" ")
+}
+
+// V's fault is why there's a second centering, which is the one that the trains keep undoing.
+test "a soft spring and passing trains don't get three sound motors blamed" with scenarios {
+  with_tool(() => {
+    visit = run_command("--site 16 --fault v soft-spring {trains(75s, 20s, 1000, 12)}")
+    expect visit.exit_code == 1 and visit.stderr.count("FAULT") == 1
+    expect visit.stderr.contains("FAULT: V's response is out of range")
+  })
+}
+
+test "trains that keep postponing a routine centering don't make it fail" with scenarios {
+  with_tool(() => {
+    visit = run_command("--site 18 --warming 40 --record 25m {trains(150s, 38s, 100, 18)}")
+    expect visit.exit_code == 0 and not visit.stderr.contains("FAULT")
+    expect visit.stderr.count("centered: U") >= 2
+  })
+}
+
 test "a wrong option unlocks nothing" with scenarios {
   with_tool(() => {
     for arguments in [
