@@ -105,6 +105,31 @@ test "a centering that fails names the jammed masses, and no sound one" (
   }
 }
 
+// Spells of shaking from `start` on, with calms between them that last for about one round.
+fn trains(start: Duration, edit rng: random.Rng) -> List<Shake> {
+  length = 1s * rng.between(1, 70)
+  period = length + 1s * rng.between(18, 45)
+  strength = F64(10).powi(rng.between(1, 4))
+  List.filled_by(30, i => Shake { start: start + period * i, length, strength })
+}
+
+// The trains begin in the setup, or else in the recording.
+test "however often the shaking comes back, no sound motor is blamed" (seed: Int, jammed: Axis?) {
+  set_time_limit(120s)
+  var rng = random.new(seed)
+  conditions = Conditions {
+    seed,
+    warming_degrees: F64(rng.between(-40, 40)),
+    shakes: trains(each(20s, 150s), edit rng),
+    faults: if jammed is some(axis) { [(axis, :jammed_motor)] } else { [] },
+  }
+
+  with Instrument = Site.new(conditions), Recorder = Tape {} { _ = run(150_000) }
+  for event in Journal.events() {
+    if event is :not_centered(axis) { expect jammed == axis }
+  }
+}
+
 test "a mass with a bad response ends the visit" {
   (fault, verdict) = each(
     (Fault.dead_coil, Verdict.unclear),
