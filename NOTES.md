@@ -7,9 +7,8 @@
 - **Is a mass faulty if its center is beyond its screw's reach?** That can happen with no `--fault`,
   after an hour or more at a `--warming` near ±40. It counts as faulty, so it's named and the sound
   masses aren't.
-- **Should shaking alone ever get a mass named?** Strong shaking that keeps coming back can use up a
-  centering's 14 rounds, and a steady noise that has become the background can fail a test pulse.
-  Sound masses are then named, since a visit with no faulty mass has to keep its journal.
+- **Should shaking alone ever get a mass named?** A steady noise that has become the background can
+  fail a test pulse. Sound masses are then named.
 
 ## Rules that must always hold
 1. Routine centering never starts while the shaking detector is active.
@@ -41,6 +40,8 @@
   beyond the screw's reach, or sometimes a temperature that changes by more than 1.5 °C a minute.
 - A centering that fails names the masses that didn't follow their motors, once each, in the order
   U, V, W. If they all did, it names those that are off center in its last round.
+- If they all did and the ground shook between those rounds, the centering doesn't fail, but begins
+  its count again. So trains can keep it going, and the samples marked `M`, until the drift slows.
 - If a routine centering fails, the recording goes on, the next try is half an hour later, and the
   exit code is 1.
 - A mass passes its test with a period of 4.5 to 5.5 s, a damping of 0.6 to 0.8, a push of 1.5 to

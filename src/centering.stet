@@ -19,20 +19,22 @@ pub type Outcome = centered([Millivolts; 3]) | stuck(Masses)
 pub type Plan = turn([Steps; 3]) | finish(Outcome)
 
 // One centering, which goes in rounds of a forecast and a move.
-pub type Centering { searches: [Search; 3], checks: [MotorCheck; 3], rounds: Int = 0 }
+pub type Centering {
+  searches: [Search; 3],
+  checks: [MotorCheck; 3],
+  rounds: Int = 0,          // in calm
+  is_shaken: Bool = false,  // The ground has shaken since `rounds` began to count.
+}
 
 pub fn Centering.new() -> Centering {
-  claim result.rounds == 0 and every i in 0..3 { result.checks[i].strikes == 0 }
+  claim result.rounds == 0 and not result.is_shaken
+  claim every i in 0..3 { result.checks[i].strikes == 0 }
 
   Centering { searches: [Search.new(); 3], checks: [MotorCheck.new(); 3] }
 }
 
-// Returns the masses whose motors have failed to move them. If there are none, then drift or
-// shaking kept undoing the moves, and it's the masses that are left off center.
-fn Centering.at_fault(self, off_center: Masses) -> Masses {
-  failed = triples.map([0, 1, 2], i => @checks[i].has_failed(off_center[i]))
-  if failed.has(true) { failed } else { off_center }
-}
+// Call this when a round is put off for shaking, since the masses drift meanwhile.
+pub fn Centering.postpone(edit self) { @is_shaken = true }
 
 // The mass will settle within 200 mV, is within 500 mV already, and hasn't touched a stop.
 spec fn is_centered(forecast: Forecast) -> Bool {
@@ -56,9 +58,23 @@ pub fn Centering.plan(edit self, forecasts: [Forecast; 3], now: Size, is_shaking
   }
 
   // A failure always names a mass, and the team waits no more than 14 calm rounds for the verdict.
+  // The count starts again only if the ground has shaken and no motor has failed.
   claim if result is :finish(:stuck(masses)) { masses.has(true) }
   claim if result is :turn(_) {
-    @rounds == old @rounds + Int(not is_shaking) and @rounds < 14
+    (counted, was_shaken) = (old @rounds + Int(not is_shaking), old @is_shaken or is_shaking)
+    if counted < 14 {
+      @rounds == counted and @is_shaken == was_shaken
+    } else {
+      was_shaken
+        and (every i in 0..3 { not has_failed(@checks[i], forecasts[i]) })
+        and @rounds == 0
+        and not @is_shaken
+    }
+  }
+
+  // Where shaking may be the cause, only a mass that has ignored its motor is named.
+  claim if result is :finish(:stuck(masses)) and (old @is_shaken or is_shaking) {
+    every i in 0..3 { not masses[i] or @checks[i].strikes > 0 }
   }
 
   // A mass earns a strike only by ignoring its own motor, as seen in calm.
@@ -100,8 +116,17 @@ pub fn Centering.plan(edit self, forecasts: [Forecast; 3], now: Size, is_shaking
     return :finish(:centered(triples.map(forecasts, forecast => forecast.settled)))
   }
 
-  if not is_shaking { @rounds += 1 }
-  if @rounds >= most_rounds { :finish(:stuck(@at_fault(off_center))) } else { :turn(steps) }
+  if is_shaking { @is_shaken = true } else { @rounds += 1 }
+  if @rounds < most_rounds { return :turn(steps) }
+
+  failed = triples.map([0, 1, 2], i => @checks[i].has_failed(off_center[i]))
+  if failed.has(true) { return :finish(:stuck(failed)) }
+
+  // The motors all work, so something kept undoing their moves. In calm, that can only be drift.
+  if not @is_shaken { return :finish(:stuck(off_center)) }
+  @rounds = 0
+  @is_shaken = false
+  :turn(steps)
 }
 
 fn step_after(done: Int, steps: Steps) -> Step {

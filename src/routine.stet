@@ -59,6 +59,7 @@ pub fn record(edit station: Station, samples: Size) -> Bool {
     if station.is_shaking() {
       if not is_postponed { Journal.note(station.now, :postponed) }
       is_postponed = true
+      if edit under_way is some(paused) { paused.postpone() }
       continue
     }
 
@@ -71,7 +72,7 @@ pub fn record(edit station: Station, samples: Size) -> Bool {
     match current.plan(forecasts, station.now, is_shaking: false) {
       :turn(steps) => {
         centering.turn_motors(edit station, steps)
-        under_way = current
+        under_way = take current
       }
       :finish(outcome) => {
         centering.report(station.now, outcome)

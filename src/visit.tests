@@ -32,12 +32,16 @@ test "a mass that can't be centered ends the visit"
   expect Journal.events() == [:unlocked, :not_centered(:u), :locking, :ready_to_carry]
 }
 
-test "if shaking keeps undoing the moves of sound motors, the mass that's left out is named" {
+test "if shaking keeps undoing the moves of sound motors, the setup outlasts it" {
   shakes = List.filled_by(8, i => Shake { start: 33s + 1m * i, length: 20s, strength: 6033.0 })
   with Instrument = Site.new(Conditions { seed: 727_954, warming_degrees: 40.0, shakes }) {
-    expect run(1000) == :faulty
+    expect run(1000) == :sound
   }
+}
 
+test "if drift keeps undoing the moves of sound motors, the mass that's left out is named"
+    with Instrument = Site.new(Conditions { seed: 42_348, warming_degrees: -86.0 }) {
+  expect run(1000) == :faulty
   expect Journal.events() == [:unlocked, :not_centered(:u), :locking, :ready_to_carry]
 }
 
