@@ -143,6 +143,20 @@ test "trains that keep postponing a routine centering don't make it fail" with s
   })
 }
 
+// The noise becomes the background, so the pulses that it spoils seem to be in calm.
+test "a steady noise that spoils the test pulse isn't blamed on sound masses" with scenarios {
+  (arguments, faults) = each(
+    ("--site 46011 --warming 0 --shake 0s 2h 10", 1),
+    ("--site 45060 --warming 31 --shake 22s 2h 13 --fault w weak-damping", 2),
+  )
+  with_tool(() => {
+    visit = run_command(arguments)
+    expect visit.exit_code == 1 and visit.stderr.count("FAULT") == faults
+    expect visit.stderr.contains("FAULT: the ground shook too much to finish the setup")
+    expect visit.stderr.contains("FAULT: W's response is out of range") == (faults == 2)
+  })
+}
+
 test "a wrong option unlocks nothing" with scenarios {
   with_tool(() => {
     for arguments in [
