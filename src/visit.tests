@@ -182,6 +182,33 @@ test "a test pulse that fails names the faulty mass, and no sound one" (
   expect named == [axis]
 }
 
+// A steady noise becomes the background, and jolts can keep coming while the coil is on.
+test "shaking that the detector misses never fails a sound mass's pulse" (
+  seed: Int,
+  faulty: (Axis, ResponseFault)?,
+) {
+  set_time_limit(120s)
+  var rng = random.new(seed)
+  start = 1s * rng.below(50)
+  shakes: List<Shake> = if each(true, false) {
+    [Shake { start, length: 1h, strength: F64(rng.between(6, 20)) }]
+  } else {
+    List.filled_by(40, i => Shake { start: start + 20s * i, length: 1s, strength: 1000.0 })
+  }
+
+  faults: List<(Axis, Fault)> = if faulty is some(fault) { [fault] } else { [] }
+  outcome = with Instrument = Site.new(Conditions { seed, shakes, faults }) { run(0) }
+  named = Journal.events().filter_map(event => {
+    if event is :tested(mass, found) and found.verdict() is not :good { mass } else { none }
+  })
+
+  expect named.all(mass => faults.any(fault => fault.0 == mass))
+
+  // A faulty mass never passes, and a visit that fails says why.
+  expect faulty is none or outcome == :faulty
+  expect (outcome == :faulty) == (not named.is_empty() or Journal.events().has(:too_shaky))
+}
+
 // Each visit finds when the next pulse is, and the one after it has a jolt there too.
 test "pulses that the ground was heard to spoil don't count toward the three" {
   var shakes = List<Shake>()
