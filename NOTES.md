@@ -7,8 +7,6 @@
 - **Is a mass faulty if its center is beyond its screw's reach?** That can happen with no `--fault`,
   after an hour or more at a `--warming` near ±40. It counts as faulty, so it's named and the sound
   masses aren't.
-- **Should shaking alone ever get a mass named?** A steady noise that has become the background can
-  fail a test pulse. Sound masses are then named.
 
 ## Rules that must always hold
 1. Routine centering never starts while the shaking detector is active.
@@ -48,6 +46,8 @@
   2.5 V, and a fit that leaves at most 15% of the motion unexplained. A pulse that fails is repeated
   in calm, after another centering, until three have failed in calm. The journal then gives the last
   pulse in which a mass passed and all that didn't had figures out of range, or else the last pulse.
+- In that last pulse, a mass isn't reported if its fit failed with 5,000 counts or more unexplained.
+  The journal says that the ground shook too much, though that mass may be faulty as well.
 - A fault in the setup ends the visit with nothing recorded in service. So does shaking that still
   prevents the setup half an hour after arrival.
 - A clamp that isn't confirmed is opened and closed again, for six tries in all.

@@ -14,6 +14,7 @@ pub data Response {
   damping: F64,          // as a fraction of critical
   push_millivolts: F64,  // how far the coil pushed the mass
   misfit: F64,           // the part of the motion that the fit doesn't explain, from 0 to 1
+  noise: F64,            // the same motion in counts, as a root mean square
 }
 
 pub type Verdict = good | unclear | out_of_range
@@ -47,6 +48,17 @@ pub fn Response.verdict(self) -> Verdict {
 
   if not (@misfit <= 0.15) { return :unclear }
   if @is_in_range() { :good } else { :out_of_range }
+}
+
+// A sound mass's response is about 50,000 counts, so it takes over 7,000 to spoil its fit. With a
+// dead coil only the site's hum is left, which is at most about 2,000.
+const blurring_counts = 5000.0
+
+// Whether the fit failed with so much other motion that a sound mass's might have too.
+pub fn Response.is_blurred(self) -> Bool {
+  claim result == (not (@misfit <= 0.15) and @noise >= 5000.0)
+
+  @verdict() is :unclear and @noise >= blurring_counts
 }
 
 // Whether a pulse shows which masses are sound. Shaking blurs all three responses alike, so if one
@@ -100,7 +112,8 @@ fn fit_push(motion: [F64], edit shape: [F64], period: F64, damping: F64) -> Resp
   push = overlap / math.dot(shape, shape)
   power = math.dot(motion, motion)
   misfit = if power > 0.0 { (1.0 - push * overlap / power).abs().sqrt() } else { 1.0 }
-  Response { period, damping, push_millivolts: push / nanometers_per_millivolt, misfit }
+  noise = misfit * (power / F64(motion.size)).sqrt()
+  Response { period, damping, push_millivolts: push / nanometers_per_millivolt, misfit, noise }
 }
 
 // A least-squares fit. From the datasheet's figures, it walks to the best of the eight neighbors,

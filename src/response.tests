@@ -73,12 +73,20 @@ test "silence, or noise alone, is unclear" (seed: u8) {
   expect fit(List.filled_by(1000, _ => rng.between(-1000, 1000))).verdict() == :unclear
 }
 
+test "any hum that spoils a sound mass's fit counts as a blur" {
+  hum = 500.0 * F64(each(0..40))
+  found = fit(readings(5.45, 0.78, seconds => hum * (tau * 10.0 * seconds).sin()))
+  expect found.noise.is_near(hum / F64(2).sqrt(), 100.0)
+  expect found.is_blurred() == (found.verdict() is not :good)
+}
+
 fn conclusive(periods: [F64; 3], misfits: [F64; 3]) -> Bool {
   is_conclusive(triples.map([0, 1, 2], i => Response {
     period: periods[i],
     damping: 0.7,
     push_millivolts: 2000.0,
     misfit: misfits[i],
+    noise: 50_000.0 * misfits[i],
   }))
 }
 

@@ -6,6 +6,7 @@ import ./journal { Journal }
 import ./pulse
 import ./response { Response }
 import ./station { Station }
+import ./triples
 
 // A try that shaking has spoiled is made again, but only until this long after arrival.
 const deadline = 30 * 60 * samples_per_second
@@ -46,6 +47,11 @@ pub fn run(edit station: Station) -> Bool {
           and (response.tells_apart(responses) or not were_told_apart())
       }
     }
+  }
+
+  // Failing that, no mass is blamed for a fit that the ground may have spoiled.
+  claim before Journal.note(_, event) {
+    if event is :tested(_, found) { were_told_apart() or not found.is_blurred() }
   }
 
   // The team is told of a centering that fails, and of no other.
@@ -90,12 +96,18 @@ pub fn run(edit station: Station) -> Bool {
     if is_good or calm_pulses == most_calm_pulses {
       // One mass's fault has the pulse repeated for all, and shaking may spoil the last of those.
       reported = last_conclusive else responses
+
+      // The detector misses a jolt while the coil is on, and a noise that it has got used to.
+      blurred = triples.map(reported, found => last_conclusive is none and found.is_blurred())
       for axis in Axis.all {
         invariant centering.named() == []
 
-        Journal.note(station.now, :tested(axis, reported[Int(axis)]))
+        if not blurred[Int(axis)] {
+          Journal.note(station.now, :tested(axis, reported[Int(axis)]))
+        }
       }
 
+      if blurred.has(true) { break }
       return is_good
     }
 

@@ -147,6 +147,13 @@ test "a mass with a bad response ends the visit" {
   expect not Journal.events().has(:recording)
 }
 
+test "three dead coils are all named, and the site's own hum isn't blamed" (seed: Int) {
+  faults = Axis.all.map(axis => (axis, Fault.dead_coil))
+  with Instrument = Site.new(Conditions { seed, faults }) { expect run(0) == :faulty }
+  expect Journal.events().count(event => event is :tested(_, _)) == 3
+  expect not Journal.events().has(:too_shaky)
+}
+
 type ResponseFault = Fault where it is :dead_coil | :weak_damping | :soft_spring
 
 // A first visit finds when the pulses are. In the second, a jolt comes in one of them while the
