@@ -1,6 +1,15 @@
 # Notes
 
 ## Open questions about the spec
+- **Should routine centering start when all three masses are on their stops?** They can't hear the
+  ground there, so the detector goes off and one move is made, even in strong shaking. That frees
+  them, and the next move waits. Try `--site 88 --warming 40 --shake 3m 10h 50 --record 3h`. To keep
+  the detector on instead would leave them on their stops, and every row clipped, after the shaking.
+- **Should a centering that the recording's end cuts short be reported?** It gets no verdict, so the
+  exit code is 0 even if a motor has been ignoring its moves. Try
+  `--warming 25 --fault w jammed-motor --record 8m`. It could be judged on the rounds so far.
+- **Is it right that shaking alone never gets a mass named?** A ticket asked for that, and also that
+  a visit with no faulty mass keep its rows and its journal. Where they conflict, the first wins.
 - **Is a jammed mass named if it's at its center?** Yes, if its motor has ignored two moves. One
   that stays within 200 mV until the last round is never asked to move, and looks just like a sound
   one, so it isn't named. To test its motor would move a centered mass, or delay the verdict.
@@ -32,7 +41,7 @@
   background. It can't hear while a motor or the coil is on, and stays as it was. A mass that hits
   its stop can set it off.
 - A lasting noise becomes the background over tens of minutes, so that a factory doesn't prevent
-  centering for good. Strong shaking never does.
+  centering for good. Strong shaking never does, and at the loudest sites 8 times the hum is strong.
 - No round of a routine centering begins in the last 24 s, so the recording ends on time.
 - A centering fails after 14 rounds in calm. That happens with a jammed motor, a center that's
   beyond the screw's reach, or sometimes a temperature that changes by more than 1.5 °C a minute.
