@@ -157,6 +157,14 @@ test "a steady noise that spoils the test pulse isn't blamed on sound masses" wi
   })
 }
 
+// The first shake swings the masses so far that a centering seems to be due.
+test "an earlier earthquake doesn't hide that a centering is postponed" with scenarios {
+  with_tool(() => {
+    visit = run_command("--warming 25 --record 9m --shake 3m 1m 3000 --shake 7m 5m 40")
+    expect visit.stderr.contains("0:08:00  routine centering is postponed")
+  })
+}
+
 test "a wrong option unlocks nothing" with scenarios {
   with_tool(() => {
     for arguments in [
