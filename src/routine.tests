@@ -58,6 +58,21 @@ test "centering is postponed until the shaking is over"
   expect 67_000 < Instrument.starts[0] < 68_500
 }
 
+test "whatever shook earlier, a wait for calm is noted once" (start: u8, length: u8) {
+  set_time_limit(120s)
+  earlier = Shake {
+    start: 30s + 1s * Int(start),
+    length: 1s * Int(length % 60),
+    strength: each(30.0, 3000.0, 1e5),
+  }
+
+  with Instrument = drifting([earlier, Shake { start: 7m, length: 4m, strength: 30.0 }]) {
+    expect record_for(10m)
+  }
+
+  expect Journal.entries.count(entry => entry.0 > 42_000 and entry.1 is :postponed) == 1
+}
+
 test "a centering that's under way pauses for shaking" {
   first_start = with Instrument = drifting() {
     _ = record_for(12m)
