@@ -37,6 +37,8 @@
   that's more than 200 mV out, since the marks cover all three channels anyway.
 - Each move of a routine centering waits for calm, and not only the first. A move that has begun is
   finished, which takes at most 15 s.
+- The journal says "postponed" once for each spell of shaking in which a centering is due. Very
+  strong shaking swings a mass past 2 V, so one may seem due and then not follow.
 - The detector comes on at 4 times the background, and goes off after 10 s below twice the
   background. It can't hear while a motor or the coil is on, and stays as it was. A mass that hits
   its stop can set it off.

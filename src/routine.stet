@@ -54,6 +54,7 @@ pub fn record(edit station: Station, samples: Size) -> Bool {
 
     if Recorder.flush() is not :done { return is_sound }
     forecasts = settling.forecast(edit station)
+    if not station.is_shaking() { is_postponed = false }
     if under_way is none and (station.now < rest_until or not has_drifted(forecasts)) { continue }
 
     if station.is_shaking() {
@@ -63,7 +64,6 @@ pub fn record(edit station: Station, samples: Size) -> Bool {
       continue
     }
 
-    is_postponed = false
     if under_way is none {
       Journal.note(station.now, :drifted(triples.map(forecasts, f => f.current)))
     }
