@@ -124,10 +124,11 @@ Messages is Journal {
 // Only the visit's journal can say "ready to carry".
 claim never uses Log except [visit.run, finish, cli.report]
 
-// Neither a signal nor a closed pipe can end the command in the middle of a visit, and no row can
-// hold one up for good. A plain print would block past a signal, and die at a closed pipe.
+// Neither a signal nor a closed pipe can end the command in the middle of a visit, and no row or
+// line can hold one up for good. A plain print would block past a signal, and die at a closed pipe.
 claim before visit.run(_) inside sockets.until_signal { true }
 claim never uses Stdout.write except [io.write_stdout, cli.read, cli.report]
+claim never uses Stderr.write except [cli.read, cli.report]
 
 // Writes the last rows, and returns the exit code.
 fn finish(edit output: Output, outcome: Outcome) -> u8 {
