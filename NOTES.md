@@ -65,4 +65,5 @@
 - If the output can't be written, as on a full disk or a closed pipe, the recording stops, the
   masses are locked and the exit code is 1. A journal that's lost to a full disk changes nothing.
 - Ctrl-C, SIGTERM, SIGHUP and SIGQUIT stop the recording and the output, and the masses are locked.
-  A setup that's under way is finished first. Locking has 5 s of real time, and needs milliseconds.
+  A setup that's under way is finished first. The command ends within 10 s of real time, whether or
+  not anything is reading the journal or the rows.

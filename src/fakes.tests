@@ -20,6 +20,8 @@ pub type Diary { pub entries: List<(Size, Event)> = [] }
 
 pub Diary is Journal {
   fn note(edit self, now: Size, event: Event) { @entries.push((now, event)) }
+
+  fn flush(self) -> Journal.flush { :done }
 }
 
 pub fn Diary.events(self) -> List<Event> { @entries.map(entry => entry.1) }

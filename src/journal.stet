@@ -18,7 +18,10 @@ pub type Event =
   | ready_to_carry
 
 pub port Journal {
-  note(now: Size, event: Event)
+  note(now: Size, event: Event)  // It never waits, so nothing can hold up the locking.
+
+  // Waits for the reader to take the lines so far. Losing them doesn't stop the visit.
+  flush() within forever -> done
 }
 
 fn describe_response(axis: Axis, found: Response) -> Text {

@@ -11,7 +11,8 @@ import io
 import sockets
 import tasks
 import ./instrument { Axis, Instrument, samples_in }
-import ./journal { Event, Journal }
+import ./journal { Journal }
+import ./messages { Messages }
 import ./rows
 import ./simulator/ground { Shake }
 import ./simulator/mass { Fault }
@@ -110,19 +111,10 @@ Output is Recorder {
   }
 }
 
-type Messages {}
-
-Messages is Journal {
-  fn note(self, now: Size, event: Event) {
-    claim io.print_error.calls.size == 1
-    claim before io.print_error(text) { text == journal.line(now, event) }
-
-    io.print_error(journal.line(now, event))
-  }
-}
-
 // Only the visit's journal can say "ready to carry".
-claim never uses Log except [visit.run, finish, cli.report]
+claim never uses Messages.add except [visit.run, finish]
+claim never uses Log except [Messages.add, cli.report]
+claim never uses Net except [Messages.add, Messages.send]
 
 // Neither a signal nor a closed pipe can end the command in the middle of a visit, and no row or
 // line can hold one up for good. A plain print would block past a signal, and die at a closed pipe.
@@ -130,24 +122,28 @@ claim before visit.run(_) inside sockets.until_signal { true }
 claim never uses Stdout.write except [io.write_stdout, cli.read, cli.report]
 claim never uses Stderr.write except [cli.read, cli.report]
 
-// Writes the last rows, and returns the exit code.
-fn finish(edit output: Output, outcome: Outcome) -> u8 {
+// Writes the last rows and lines, and returns the exit code.
+fn finish(edit output: Output, edit messages: Messages, outcome: Outcome) -> u8 {
   claim output.buffer.is_empty() and output.samples == (old output).samples
   claim output.is_incomplete == ((old output).is_incomplete or io.write_stdout failed _)
-  claim before io.print_error(text) { not text.contains("ready") }
-  claim never uses Log except [io.print_error]
+  claim before Messages.add(_, text) { not text.contains("ready") }
+  claim Messages.finish called
+  claim before Messages.add(_, _) { Messages.finish never called }
 
   // A loose mass comes before any other trouble, and 0 means that there was none.
   claim (result == 3) == (outcome is :not_locked)
   claim (result == 0) == (outcome is :sound and not output.is_incomplete)
   claim result is 0 | 1 | 3
 
+  messages.send()
   output.write_rows()
   if output.is_incomplete and tasks.is_canceled() {
-    io.print_error("seismo: the visit was stopped, so the output is incomplete")
+    messages.add("seismo: the visit was stopped, so the output is incomplete")
   } else if output.is_incomplete {
-    io.print_error("seismo: a write failed, so the output is incomplete")
+    messages.add("seismo: a write failed, so the output is incomplete")
   }
+
+  messages.finish()
 
   match outcome {
     :sound => if output.is_incomplete { 1 } else { 0 }
@@ -164,16 +160,17 @@ fn main() -> u8 {
 
   options = cli.read<Options>("seismo") catch e { return cli.report(e) }
 
-  // A signal cancels the visit's waits, and leaves it 5 s to lock the masses.
-  (exit_code, received) = sockets.until_signal([:int, :term, :hup, :quit], 5s, () => {
-    var output = Output { buffer: copy rows.header.bytes }
+  // A signal cancels the visit's waits. Rows that are half written then get 2 s, locking takes
+  // milliseconds and the last lines get 5 s. The 9 s have to outlast those, or a 3 would be lost.
+  (exit_code, received) = sockets.until_signal([:int, :term, :hup, :quit], 9s, () => {
+    var output = Output { buffer: copy rows.header.bytes }, messages = Messages.new()
     outcome = with Instrument = Site.new(options.conditions()),
         Recorder = edit output,
-        Journal = (Messages {}) {
+        Journal = edit messages {
       visit.run(samples_in(options.record))
     }
 
-    finish(edit output, outcome)
+    finish(edit output, edit messages, outcome)
   })
 
   // A shell expects the command to end by the signal, but a loose mass matters more.

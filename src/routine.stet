@@ -52,6 +52,7 @@ pub fn record(edit station: Station, samples: Size) -> Bool {
     invariant centering.named() == centering.given_up_on()
     invariant is_sound == (centering.given_up_on().size == 0)
 
+    _ = Journal.flush()
     if Recorder.flush() is not :done { return is_sound }
     forecasts = settling.forecast(edit station)
     if not station.is_shaking() { is_postponed = false }

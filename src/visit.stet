@@ -55,10 +55,12 @@ pub fn run(samples: Size) -> Outcome {
   claim after clamps.lock returned loose { report_locks(loose: loose) called }
   claim before report_locks(_, told) { last clamps.find_loose returned told }
   claim never uses Log except [Journal.note]
+  claim never uses Net except [Journal]
 
-  // However the visit went, it ends by locking, which doesn't wait for the output.
+  // However the visit went, it ends by locking, which doesn't wait for the output or the journal.
   claim clamps.lock called
   claim never uses Recorder.flush except [routine.record]
+  claim never uses Journal.flush except [routine.record]
 
   // It goes into service only after a good setup, and from then on no move starts while the
   // shaking detector is active.
