@@ -165,6 +165,41 @@ test "an earlier earthquake doesn't hide that a centering is postponed" with sce
   })
 }
 
+const cut_short = "  routine centering was cut short by the end of the recording\n"
+
+test "a centering that's cut short is noted, and names a motor that ignored two moves"
+    with scenarios {
+  set_time_limit(120s)
+  jammed = "--fault w jammed-motor"
+  (arguments, end, is_named, exit_code) = each(
+    ("{jammed} --record 9m", "0:10:06", true, 1),
+    ("{jammed} --site 2 --record 10m", "0:11:08", true, 1),
+    ("{jammed} --record 10m --shake 9m 1h 40", "0:11:06", true, 1),
+    ("{jammed} --fault v slipping-clamp --record 8m", "0:09:06", true, 3),
+    // There's too little evidence against W's motor yet.
+    ("{jammed} --record 7m", "0:08:06", false, 0),
+    ("--site 5 --record 10m", "0:11:05", false, 0),
+    // This one has paused for shaking.
+    ("--record 10m --shake 475s 1h 40", "0:11:06", false, 0),
+  )
+  fault = if is_named { "{end}  FAULT: W couldn't be centered\n" } else { "" }
+  with_tool(() => {
+    visit = run_command("--warming 25 {arguments}")
+    expect visit.stderr.contains("{end}{cut_short}{fault}{end}  locking\n")
+    expect visit.stderr.count(cut_short) == 1 and visit.stderr.count("FAULT") == Int(is_named)
+    expect visit.exit_code == exit_code
+  })
+}
+
+test "a centering that was postponed and never began isn't cut short" with scenarios {
+  with_tool(() => {
+    visit = run_command("--warming 25 --record 10m --shake 6m 1h 40")
+    expect visit.stderr.contains("0:08:00  routine centering is postponed while the ground shakes")
+    expect not visit.stderr.contains(cut_short) and not visit.stderr.contains("FAULT")
+    expect visit.exit_code == 0
+  })
+}
+
 test "a wrong option unlocks nothing" with scenarios {
   with_tool(() => {
     for arguments in [
