@@ -13,6 +13,7 @@ pub type Event =
   | recording
   | drifted([Millivolts; 3])
   | postponed
+  | cut_short
   | locking
   | not_locked(Axis)
   | ready_to_carry
@@ -48,6 +49,7 @@ fn Event.text(self) -> Text {
     :recording => "setup is finished, recording"
     :drifted([u, v, w]) => "routine centering, from U {u} mV, V {v} mV, W {w} mV"
     :postponed => "routine centering is postponed while the ground shakes"
+    :cut_short => "routine centering was cut short by the end of the recording"
     :locking => "locking"
     :not_locked(axis) => "DO NOT CARRY: {axis.label} isn't confirmed locked"
     :ready_to_carry => "all three masses are confirmed locked: ready to carry"

@@ -19,6 +19,13 @@ fn has_drifted(forecasts: [Forecast; 3]) -> Bool {
   forecasts.any(forecast => forecast.current.abs() > drift_limit_millivolts)
 }
 
+// How many centerings the journal has begun, less those that were centered, failed or cut short.
+spec fn unended() -> Int {
+  Journal.note.calls.count(call => call.args.event is :drifted(_))
+    - Journal.note.calls.count(call => call.args.event is :centered(_) | :cut_short)
+    - Centering.plan.calls.count(call => call.result is some(:finish(:stuck(_))))
+}
+
 // Records for `samples`, or until the recorder fails or is canceled. Returns false if a centering
 // failed.
 pub fn record(edit station: Station, samples: Size) -> Bool {
@@ -39,6 +46,13 @@ pub fn record(edit station: Station, samples: Size) -> Bool {
   claim centering.named() == centering.given_up_on()
   claim result == (centering.given_up_on().size == 0)
 
+  // Every centering that begins gets exactly one ending, before the next one begins.
+  claim unended() == 0
+  claim before Journal.note(_, event) {
+    (if event is :drifted(_) { unended() == 0 })
+      and (if event is :centered(_) | :cut_short { unended() == 1 })
+  }
+
   // It records for just as long as it's asked, unless samples are being lost or it's told to stop.
   claim (last Recorder.flush returned answer and answer is not :done)
     or station.now == (old station).now + samples
@@ -51,6 +65,7 @@ pub fn record(edit station: Station, samples: Size) -> Bool {
   while end - station.now >= longest_round {
     invariant centering.named() == centering.given_up_on()
     invariant is_sound == (centering.given_up_on().size == 0)
+    invariant unended() == Int(under_way is not none)
 
     _ = Journal.flush()
     if Recorder.flush() is not :done { return is_sound }

@@ -1,6 +1,7 @@
+import random
 import ./clamps
 import ./fakes { Diary, Tape, typical }
-import ./instrument { Axis, Drive, Frame }
+import ./instrument { Axis, Drive, Frame, Masses, axes_of }
 import ./simulator/ground { Shake }
 import ./simulator/mass { Build, Fault }
 import ./simulator/site { Conditions, Site }
@@ -125,4 +126,37 @@ test "a jammed motor is reported, and left for half an hour while the recording 
   expect not record_for(48m)
   expect Journal.events()[..] is [:drifted(_), :not_centered(:u), :drifted(_), :not_centered(:u)]
   expect 180_000 <= Journal.entries[2].0 - Journal.entries[1].0 < 181_000
+}
+
+// The recording ends in or around the first centering, on time or because a write fails.
+test "whenever the recording ends, a centering has one ending, and no sound mass is named" (
+  seed: Int,
+  jammed: Masses,
+) {
+  set_time_limit(120s)
+  var rng = random.new(seed)
+  end = 1s * rng.between(530, if jammed[0] { 750 } else { 590 })
+  shakes: List<Shake> = if each(false, true) {
+    [Shake { start: 1s * rng.between(500, 600), length: 1m, strength: 30.0 }]
+  } else {
+    []
+  }
+
+  faults = axes_of(jammed).map(axis => (axis, Fault.jammed_motor))
+  does_write_fail = each(false, true)
+  if does_write_fail { Recorder.room = instrument.samples_in(end) }
+  is_sound = with Instrument = drifting(shakes, faults) {
+    record_for(if does_write_fail { 1h } else { end })
+  }
+
+  // Only U drifts, so the other motors are never tried.
+  match Journal.events().filter(event => event is not :postponed)[..] {
+    [] | [:drifted(_), :centered(_) | :cut_short] => expect is_sound
+    [:drifted(_), :not_centered(:u)] | [:drifted(_), :cut_short, :not_centered(:u)] =>
+      expect jammed[0] and not is_sound
+    else => panic("the journal has other events")
+  }
+
+  // By then, U's motor has had its two moves.
+  if jammed[0] and shakes.is_empty() and end > 10m { expect not is_sound }
 }
