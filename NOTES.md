@@ -5,9 +5,6 @@
   ground there, so the detector goes off and one move is made, even in strong shaking. That frees
   them, and the next move waits. Try `--site 88 --warming 40 --shake 3m 10h 50 --record 3h`. To keep
   the detector on instead would leave them on their stops, and every row clipped, after the shaking.
-- **Should a centering that the recording's end cuts short be reported?** It gets no verdict, so the
-  exit code is 0 even if a motor has been ignoring its moves. Try
-  `--warming 25 --fault w jammed-motor --record 8m`. It could be judged on the rounds so far.
 - **Is it right that shaking alone never gets a mass named?** A ticket asked for that, and also that
   a visit with no faulty mass keep its rows and its journal. Where they conflict, the first wins.
 - **Is a jammed mass named if it's at its center?** Yes, if its motor has ignored two moves. One
@@ -26,6 +23,9 @@
    its test pulse.
 6. A sound mass is never blamed for another mass's fault.
 7. When a centering fails, I'm told of each mass that couldn't be centered.
+8. Every routine centering that begins gets exactly one ending in the journal: centered, failed or
+   cut short.
+9. A sound mass is never named just because the recording ended.
 
 ## Other rules
 - The first centering doesn't wait for calm. Only routine centering does.
@@ -53,6 +53,8 @@
   its count again. So trains can keep it going, and the samples marked `M`, until the drift slows.
 - If a routine centering fails, the recording goes on, the next try is half an hour later, and the
   exit code is 1.
+- A routine centering is cut short however the recording ends, even if it had paused for shaking.
+  One that was postponed and never began isn't. Its last move isn't judged unless a round followed.
 - A mass passes its test with a period of 4.5 to 5.5 s, a damping of 0.6 to 0.8, a push of 1.5 to
   2.5 V, and a fit that leaves at most 15% of the motion unexplained. A pulse that fails is repeated
   in calm, after another centering, until three have failed in calm. The journal then gives the last

@@ -129,6 +129,14 @@ pub fn Centering.plan(edit self, forecasts: [Forecast; 3], now: Size, is_shaking
   :turn(steps)
 }
 
+// The verdict on a centering that can't go on. Returns the masses that it gives up on, if any.
+pub fn Centering.cut_short(self) -> Masses {
+  // Being off center counts for nothing, since a sound mass is too until its centering is over.
+  claim every i in 0..3 { result[i] == (@checks[i].strikes >= 2) }
+
+  triples.map(@checks, check => check.has_failed(is_off_center: false))
+}
+
 fn step_after(done: Int, steps: Steps) -> Step {
   if done >= steps.abs() { :stay } else if steps > 0 { :up } else { :down }
 }
@@ -159,6 +167,7 @@ pub fn center_at_once(edit station: Station, deadline: Size) -> Outcome? {
     == (last settling.forecast returned forecasts and all_centered(forecasts))
 
   claim given_up_on() == if result is some(:stuck(masses)) { in_order(masses) } else { [] }
+  claim if result is some(:stuck(_)) { given_up_on().size > 0 }
 
   claim before Centering.plan(_, forecasts, now, is_shaking) {
     is_latest(forecasts, now, is_shaking)
@@ -180,13 +189,19 @@ pub fn center_at_once(edit station: Station, deadline: Size) -> Outcome? {
   }
 }
 
-// The masses that each failed centering so far has given up on, once each and in order.
+// The masses that each failed centering so far has given up on, once each and in order. Only the
+// last can have been cut short.
 pub spec fn given_up_on() -> [Axis] {
   Centering.plan.calls.flat_map(call => if call.result is some(:finish(:stuck(masses))) {
     in_order(masses)
   } else {
     []
   })
+    + Centering.cut_short.calls.flat_map(call => if call.result is some(masses) {
+      in_order(masses)
+    } else {
+      []
+    })
 }
 
 // The masses that the journal has said couldn't be centered.
@@ -200,6 +215,13 @@ pub spec fn named() -> [Axis] {
 
 pub fn report(now: Size, outcome: Outcome) {
   claim named() == if outcome is :stuck(masses) { in_order(masses) } else { [] }
+  claim Journal.note.calls.count(call => call.args.event is :drifted(_)) == 0
+  claim Journal.note.calls.count(call => call.args.event is :centered(_) | :cut_short)
+    == Int(outcome is :centered(_))
+  claim before Journal.note(_, event) {
+    event is :not_centered(_)
+      or (event is :centered(_) and outcome is :centered(_) and Journal.note never called)
+  }
 
   match outcome {
     :centered(positions) => Journal.note(now, :centered(positions))

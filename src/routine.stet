@@ -60,7 +60,7 @@ pub fn record(edit station: Station, samples: Size) -> Bool {
   // Every sample of the recording is in service, if the station was.
   claim before Recorder.write(sample) { sample.marks.out_of_service != (old station).is_in_service }
 
-  end = station.now + samples
+  var end = station.now + samples
   var under_way: Centering? = none, is_postponed = false, rest_until = 0, is_sound = true
   while end - station.now >= longest_round {
     invariant centering.named() == centering.given_up_on()
@@ -68,7 +68,11 @@ pub fn record(edit station: Station, samples: Size) -> Bool {
     invariant unended() == Int(under_way is not none)
 
     _ = Journal.flush()
-    if Recorder.flush() is not :done { return is_sound }
+    if Recorder.flush() is not :done {
+      end = station.now
+      break
+    }
+
     forecasts = settling.forecast(edit station)
     if not station.is_shaking() { is_postponed = false }
     if under_way is none and (station.now < rest_until or not has_drifted(forecasts)) { continue }
@@ -106,5 +110,9 @@ pub fn record(edit station: Station, samples: Size) -> Bool {
     _ = station.listen()
   }
 
-  is_sound
+  unfinished = under_way else return is_sound
+  Journal.note(station.now, :cut_short)
+  failed = unfinished.cut_short()
+  centering.report(station.now, :stuck(failed))
+  is_sound and not failed.has(true)
 }

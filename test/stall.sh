@@ -54,6 +54,13 @@ done
 # A reader that comes back 3 s after the signal is still told that it's ready to carry.
 { fill; stop late INT 2>&1; } | { sleep 4.5; tr -d '\0' > late-lines; } &
 
+# A signal that comes in the middle of a centering gets it a verdict. The reader stalls at 0:08:10,
+# and the pipe holds up to 100 s more.
+{
+  timeout --preserve-status -k 10 -s INT 3 "$PROGRAM" --warming 25 --fault w jammed-motor ||
+    echo $? > centering
+} 2> centering-lines | { head -n 49000 > /dev/null; sleep 8; } &
+
 # With no signal, a reader that stalls for longer than any time limit loses nothing, and each line
 # keeps its place among the rows.
 visit="--warming 25 --record 20m --fault w jammed-motor"
@@ -72,6 +79,8 @@ wait
 
 expect_code late 130
 grep -q 'ready to carry$' late-lines
+expect_code centering 130
+grep -A 1 'cut short by the end of the recording$' centering-lines | grep -q "W couldn't be centered"
 cmp at-once slowly
 cmp short-at-once short-slowly
 grep -aq 'routine centering, from' so-far
