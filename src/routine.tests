@@ -128,6 +128,23 @@ test "a jammed motor is reported, and left for half an hour while the recording 
   expect 180_000 <= Journal.entries[2].0 - Journal.entries[1].0 < 181_000
 }
 
+// U begins at `volts`, as it would after a long wait for calm. Its stop is at 10.
+fn beyond_its_stop(volts: Int, millivolts_per_step: Int, faults: List<(Axis, Fault)> = []) -> Site {
+  build = Build {
+    ..typical,
+    offset_millivolts: F64(volts) * 1000.0,
+    millivolts_per_step: F64(millivolts_per_step),
+  }
+
+  Site.with_builds(Conditions { faults }, [build, typical, typical])
+}
+
+test "a sound mass that's still on its stop after two moves isn't named when the recording ends"
+    with Instrument = beyond_its_stop(42, 11) {
+  expect record_for(85s)
+  expect Journal.events().filter(event => event is not :postponed)[..] is [:drifted(_), :cut_short]
+}
+
 // The recording ends in or around the first centering, on time or because a write fails.
 test "whenever the recording ends, a centering has one ending, and no sound mass is named" (
   seed: Int,
