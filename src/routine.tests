@@ -145,6 +145,20 @@ test "a sound mass that's still on its stop after two moves isn't named when the
   expect Journal.events().filter(event => event is not :postponed)[..] is [:drifted(_), :cut_short]
 }
 
+// The screw has 4,000 steps each way, so any of these centers is within its reach.
+test "a mass that would be centered in time isn't named, whenever the recording ends" (seed: Int) {
+  set_time_limit(120s)
+  var rng = random.new(seed)
+  per_step = rng.between(7, 13)
+  volts = per_step * rng.between(1000, 3950) / 1000 * each(-1, 1)
+  with Instrument = beyond_its_stop(volts, per_step) { expect record_for(5m) }
+  expect Journal.events().last() is some(:centered(_))
+
+  for seconds in 24..200 by 8 {
+    with Instrument = beyond_its_stop(volts, per_step) { expect record_for(1s * seconds) }
+  }
+}
+
 // The recording ends in or around the first centering, on time or because a write fails.
 test "whenever the recording ends, a centering has one ending, and no sound mass is named" (
   seed: Int,
