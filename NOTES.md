@@ -1,6 +1,11 @@
 # Notes
 
 ## Open questions about the spec
+- **Should two ignored moves name a mass that's on its stop, when a centering is cut short?** A
+  ticket says that two do, and also rule 9. A sound mass far beyond its stop looks just like a
+  jammed one, so rule 9 wins, and it takes six there unless the mass has failed before. Two would
+  name a sound V in `--site 7881 --warming -63 --shake 108s 12604s 100 --record 12690s`. I saw that
+  only beyond ±40, but the driver doesn't know the temperature.
 - **Should routine centering start when all three masses are on their stops?** They can't hear the
   ground there, so the detector goes off and one move is made, even in strong shaking. That frees
   them, and the next move waits. Try `--site 88 --warming 40 --shake 3m 10h 50 --record 3h`. To keep

@@ -130,11 +130,20 @@ pub fn Centering.plan(edit self, forecasts: [Forecast; 3], now: Size, is_shaking
 }
 
 // The verdict on a centering that can't go on. Returns the masses that it gives up on, if any.
-pub fn Centering.cut_short(self) -> Masses {
-  // Being off center counts for nothing, since a sound mass is too until its centering is over.
-  claim every i in 0..3 { result[i] == (@checks[i].strikes >= 2) }
+// `failed_before` has those that an earlier centering gave up on.
+pub fn Centering.cut_short(self, failed_before: Masses) -> Masses {
+  // It takes two strikes. Being off center counts for nothing, since a sound mass is too until its
+  // centering is over. Up to five from a stop are let off, unless the mass has failed before.
+  claim every i in 0..3 {
+    (strikes, on_stop) = (@checks[i].strikes, @checks[i].strikes_on_stop)
+    result[i] == (strikes >= 2 and (strikes - on_stop >= 2 or strikes > 5 or failed_before[i]))
+  }
 
-  triples.map(@checks, check => check.has_failed(is_off_center: false))
+  triples.map([0, 1, 2], i => if failed_before[i] {
+    @checks[i].has_failed(is_off_center: false)
+  } else {
+    @checks[i].has_plainly_failed()
+  })
 }
 
 fn step_after(done: Int, steps: Steps) -> Step {
@@ -213,8 +222,14 @@ pub spec fn named() -> [Axis] {
   })
 }
 
+// The journal has named these masses, and no others.
+pub spec fn were_named(masses: Masses) -> Bool {
+  masses[0] == named().has(:u) and masses[1] == named().has(:v) and masses[2] == named().has(:w)
+}
+
 pub fn report(now: Size, outcome: Outcome) {
   claim named() == if outcome is :stuck(masses) { in_order(masses) } else { [] }
+  claim if outcome is :stuck(masses) { were_named(masses) }
   claim Journal.note.calls.count(call => call.args.event is :drifted(_)) == 0
   claim Journal.note.calls.count(call => call.args.event is :centered(_) | :cut_short)
     == Int(outcome is :centered(_))

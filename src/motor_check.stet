@@ -17,6 +17,10 @@ const followed_millivolts_per_step = 2
 const fewest_strikes = -1
 const failing_strikes = 2
 
+// A sound mass that's far beyond its stop seems to ignore its motor too. But this many moves from a
+// stop would run its screw from end to end.
+const strikes_from_end_to_end = 6
+
 // A forecast that was made in calm, and the number of the sample that followed it.
 type Sighting { forecast: Forecast, now: Size }
 
@@ -25,6 +29,7 @@ pub type MotorCheck {
   pub readonly steps: i128 = 0,  // since `last`, with up positive. Shaking can keep adding moves.
   moves: Size = 0,               // since `last`
   pub readonly strikes: Int = 0,
+  pub readonly strikes_on_stop: Size = 0,  // those for moves that began on a stop
 }
   claim @strikes >= -1
   claim -1500 * @moves <= @steps <= 1500 * @moves
@@ -74,14 +79,19 @@ pub fn MotorCheck.observe(edit self, forecast: Forecast, now: Size) {
     old @strikes - 1 <= @strikes <= old @strikes
   }
 
+  claim (@strikes_on_stop > old @strikes_on_stop)
+    == (@strikes > old @strikes and (old @last) is some(earlier) and earlier.forecast.touched_stop)
+
   sighting = Sighting { forecast, now }
   steps = @steps.abs()
   if @last is some(last) and steps > @moves * most_lost_steps {
     millivolts = off_course(last, sighting)
     if millivolts <= steps * ignored_millivolts_per_step {
       @strikes += 1
+      if last.forecast.touched_stop { @strikes_on_stop += 1 }
     } else if millivolts > steps * followed_millivolts_per_step {
       @strikes = max(@strikes - 1, fewest_strikes)
+      @strikes_on_stop = max(@strikes_on_stop - 1, 0)
     }
   }
 
@@ -93,4 +103,10 @@ pub fn MotorCheck.observe(edit self, forecast: Forecast, now: Size) {
 // Ending off center is a strike too, but never enough by itself.
 pub fn MotorCheck.has_failed(self, is_off_center: Bool) -> Bool {
   @strikes >= failing_strikes - Int(is_off_center)
+}
+
+// Whether it has failed by more than a stop could explain, so that no more moves are needed to
+// tell.
+pub fn MotorCheck.has_plainly_failed(self) -> Bool {
+  @strikes >= strikes_from_end_to_end or @strikes - @strikes_on_stop >= failing_strikes
 }

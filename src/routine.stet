@@ -45,6 +45,7 @@ pub fn record(edit station: Station, samples: Size) -> Bool {
   // The team is told of every centering that fails, and of no other.
   claim centering.named() == centering.given_up_on()
   claim result == (centering.given_up_on().size == 0)
+  claim before Centering.cut_short(_, failed_before) { centering.were_named(failed_before) }
 
   // Every centering that begins gets exactly one ending, before the next one begins.
   claim unended() == 0
@@ -61,10 +62,11 @@ pub fn record(edit station: Station, samples: Size) -> Bool {
   claim before Recorder.write(sample) { sample.marks.out_of_service != (old station).is_in_service }
 
   var end = station.now + samples
-  var under_way: Centering? = none, is_postponed = false, rest_until = 0, is_sound = true
+  var under_way: Centering? = none, is_postponed = false, rest_until = 0, failed = [false; 3]
   while end - station.now >= longest_round {
     invariant centering.named() == centering.given_up_on()
-    invariant is_sound == (centering.given_up_on().size == 0)
+    invariant failed.has(true) == (centering.given_up_on().size > 0)
+    invariant centering.were_named(failed)
     invariant unended() == Int(under_way is not none)
 
     _ = Journal.flush()
@@ -96,8 +98,8 @@ pub fn record(edit station: Station, samples: Size) -> Bool {
       }
       :finish(outcome) => {
         centering.report(station.now, outcome)
-        if outcome is :stuck(_) {
-          is_sound = false
+        if outcome is :stuck(masses) {
+          failed = triples.map([0, 1, 2], i => failed[i] or masses[i])
           rest_until = station.now + rest_after_failure
         }
       }
@@ -110,9 +112,9 @@ pub fn record(edit station: Station, samples: Size) -> Bool {
     _ = station.listen()
   }
 
-  unfinished = under_way else return is_sound
+  unfinished = under_way else return not failed.has(true)
   Journal.note(station.now, :cut_short)
-  failed = unfinished.cut_short()
-  centering.report(station.now, :stuck(failed))
-  is_sound and not failed.has(true)
+  given_up = unfinished.cut_short(failed_before: failed)
+  centering.report(station.now, :stuck(given_up))
+  not failed.has(true) and not given_up.has(true)
 }

@@ -128,6 +128,13 @@ test "a jammed motor is reported, and left for half an hour while the recording 
   expect 180_000 <= Journal.entries[2].0 - Journal.entries[1].0 < 181_000
 }
 
+test "a centering that's cut short names each jammed mass once, in order" {
+  builds = [Build { ..typical, offset_millivolts: 3000.0 }; 3]
+  faults: List<(Axis, Fault)> = [(:w, :jammed_motor), (:u, :jammed_motor)]
+  with Instrument = Site.with_builds(Conditions { faults }, builds) { expect not record_for(90s) }
+  expect Journal.events().last_items(3) == [:cut_short, :not_centered(:u), :not_centered(:w)]
+}
+
 // U begins at `volts`, as it would after a long wait for calm. Its stop is at 10.
 fn beyond_its_stop(volts: Int, millivolts_per_step: Int, faults: List<(Axis, Fault)> = []) -> Site {
   build = Build {
@@ -143,6 +150,23 @@ test "a sound mass that's still on its stop after two moves isn't named when the
     with Instrument = beyond_its_stop(42, 11) {
   expect record_for(85s)
   expect Journal.events().filter(event => event is not :postponed)[..] is [:drifted(_), :cut_short]
+}
+
+// Each round from a stop takes 23 s.
+test "a jammed mass on its stop is named when the recording ends, after six moves" {
+  (length, is_named) = each((150s, false), (175s, true))
+  with Instrument = beyond_its_stop(20, 10, [(:u, :jammed_motor)]) {
+    expect record_for(length) == not is_named
+  }
+
+  expect Journal.events().has(:cut_short) and Journal.events().has(:not_centered(:u)) == is_named
+}
+
+test "a mass on its stop that has failed before is named again after two moves" {
+  (length, times) = each((2170s, 1), (2195s, 2))
+  with Instrument = beyond_its_stop(20, 10, [(:u, :jammed_motor)]) { expect not record_for(length) }
+  expect Journal.events().has(:cut_short)
+  expect Journal.events().count(event => event is :not_centered(_)) == times
 }
 
 // The screw has 4,000 steps each way, so any of these centers is within its reach.
