@@ -6,18 +6,6 @@
   jammed one, so rule 9 wins, and it takes six there unless the mass has failed before. Two would
   name a sound V in `--site 7881 --warming -63 --shake 108s 12604s 100 --record 12690s`. I saw that
   only beyond ±40, but the driver doesn't know the temperature.
-- **Should routine centering start when all three masses are on their stops?** They can't hear the
-  ground there, so the detector goes off and one move is made, even in strong shaking. That frees
-  them, and the next move waits. Try `--site 88 --warming 40 --shake 3m 10h 50 --record 3h`. To keep
-  the detector on instead would leave them on their stops, and every row clipped, after the shaking.
-- **Is it right that shaking alone never gets a mass named?** A ticket asked for that, and also that
-  a visit with no faulty mass keep its rows and its journal. Where they conflict, the first wins.
-- **Is a jammed mass named if it's at its center?** Yes, if its motor has ignored two moves. One
-  that stays within 200 mV until the last round is never asked to move, and looks just like a sound
-  one, so it isn't named. To test its motor would move a centered mass, or delay the verdict.
-- **Is a mass faulty if its center is beyond its screw's reach?** That can happen with no `--fault`,
-  after an hour or more at a `--warming` near ±40. It counts as faulty, so it's named and the sound
-  masses aren't.
 
 ## Rules that must always hold
 1. Routine centering never starts while the shaking detector is active.
@@ -42,6 +30,8 @@
   that's more than 200 mV out, since the marks cover all three channels anyway.
 - Each move of a routine centering waits for calm, and not only the first. A move that has begun is
   finished, which takes at most 15 s.
+- With all three masses on their stops the detector hears nothing, so one move may start to free
+  them, even in strong shaking. The next move waits.
 - The journal says "postponed" once for each spell of shaking in which a centering is due. Very
   strong shaking swings a mass past 2 V, so one may seem due and then not follow.
 - The detector comes on at 4 times the background, and goes off after 10 s below twice the
@@ -56,6 +46,10 @@
   U, V, W. If they all did, it names those that are off center in its last round.
 - If they all did and the ground shook between those rounds, the centering doesn't fail, but begins
   its count again. So trains can keep it going, and the samples marked `M`, until the drift slows.
+- Shaking alone never gets a mass named.
+- A jammed mass whose motor was never tried isn't named, since it looks just like a sound one.
+- A center beyond the screw's reach counts as a fault, so that mass is named. It can happen with no
+  `--fault`, after an hour or more at a `--warming` near ±40.
 - If a routine centering fails, the recording goes on, the next try is half an hour later, and the
   exit code is 1.
 - A routine centering is cut short however the recording ends, even if it had paused for shaking.
