@@ -105,8 +105,7 @@ pub fn MotorCheck.has_failed(self, is_off_center: Bool) -> Bool {
   @strikes >= failing_strikes - Int(is_off_center)
 }
 
-// Whether it has failed by more than a stop could explain, so that no more moves are needed to
-// tell.
+// Whether it has failed by more than a stop could explain.
 pub fn MotorCheck.has_plainly_failed(self) -> Bool {
   @strikes >= strikes_from_end_to_end or @strikes - @strikes_on_stop >= failing_strikes
 }

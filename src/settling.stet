@@ -53,6 +53,7 @@ pub fn average(edit station: Station, samples: Size) -> [Window; 3] {
 
   var sums = [0; 3], touched_stop = [false; 3]
   for _done in 0..samples {
+    // This is why each mean lies between the stops.
     invariant every i in 0..3 { sums[i].abs() <= _done * stop_millivolts }
 
     for i, reading in station.listen() {

@@ -80,7 +80,7 @@ wait
 expect_code late 130
 grep -q 'ready to carry$' late-lines
 expect_code centering 130
-grep -A 1 'cut short by the end of the recording$' centering-lines | grep -q "W couldn't be centered"
+grep -A 1 'was cut short' centering-lines | grep -q "W couldn't be centered"
 cmp at-once slowly
 cmp short-at-once short-slowly
 grep -aq 'routine centering, from' so-far
