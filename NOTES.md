@@ -1,11 +1,7 @@
 # Notes
 
 ## Open questions about the spec
-- **Should two ignored moves name a mass that's on its stop, when a centering is cut short?** A
-  ticket says that two do, and also rule 9. A sound mass far beyond its stop looks just like a
-  jammed one, so rule 9 wins, and it takes six there unless the mass has failed before. Two would
-  name a sound V in `--site 7881 --warming -63 --shake 108s 12604s 100 --record 12690s`. I saw that
-  only beyond ±40, but the driver doesn't know the temperature.
+None.
 
 ## Rules that must always hold
 1. Routine centering never starts while the shaking detector is active.
@@ -19,6 +15,8 @@
 8. Every routine centering that begins gets exactly one ending in the journal: centered, failed or
    cut short.
 9. A sound mass is never named just because the recording ended.
+10. The resonance and the curve never draw on a marked sample.
+11. A survey passes as complete only with as many whole windows as I asked for.
 
 ## Other rules
 - The first centering doesn't wait for calm. Only routine centering does.
@@ -54,6 +52,8 @@
   exit code is 1.
 - A routine centering is cut short however the recording ends, even if it had paused for shaking.
   One that was postponed and never began isn't. Its last move isn't judged unless a round followed.
+- When a centering is cut short, moves that began on a stop take six to name a mass, unless it has
+  failed before.
 - A mass passes its test with a period of 4.5 to 5.5 s, a damping of 0.6 to 0.8, a push of 1.5 to
   2.5 V, and a fit that leaves at most 15% of the motion unexplained. A pulse that fails is repeated
   in calm, after another centering, until three have failed in calm. The journal then gives the last
@@ -68,3 +68,12 @@
 - Ctrl-C, SIGTERM, SIGHUP and SIGQUIT stop the recording and the output, and the masses are locked.
   A setup that's under way is finished first. The command ends within 10 s of real time, whether or
   not anything is reading the journal or the rows.
+- A survey's last window is filling from its first sample on. So a move may still start just as the
+  window before it is completed.
+- While it's filling, no routine centering begins. One that had paused for shaking can still be
+  centered or fail, since that takes no move. A round that would move it counts for nothing.
+- The survey ends the recording at once, even in the middle of a round.
+- If a write of the rows fails, the survey still counts the samples that were recorded until the
+  recording stopped.
+- The curve is written even if a mass is loose, and doesn't wait for a reader of the journal or the
+  rows. FILE is replaced whole or not at all, so it can't be a named pipe or standard output.
