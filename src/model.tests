@@ -1,5 +1,6 @@
 // A slow, plain version of a survey, from its ticket's words. It shares no code with the program.
 import math { pi }
+import ./station { Sample }
 
 pub fn is_close(a: F64, b: F64) -> Bool { (a - b).abs() <= 1e-9 * b.abs() }
 
@@ -24,4 +25,27 @@ pub fn amplitudes(velocities: [F64]) -> List<F64> {
   }
 
   found
+}
+
+pub fn hertz(k: Int) -> F64 { 0.5 * F64(2).pow(F64(k) / 24.0) }
+
+fn smoothed(values: [F64], c: F64) -> F64 {
+  var total = 0.0, total_weight = 0.0
+  for j in 1..=1024 {
+    x = 40.0 * (F64(j) * 100.0 / 2048.0 / c).log10()
+    weight = (x.sin() / x).powi(4)
+    total += weight * values[j - 1]
+    total_weight += weight
+  }
+
+  total / total_weight
+}
+
+// One window's H/V, at each of the 121 frequencies.
+pub fn ratios(window: [Sample]) -> List<F64> {
+  v = amplitudes(window.map(sample => F64(sample.channels.vertical)))
+  north = amplitudes(window.map(sample => F64(sample.channels.north)))
+  east = amplitudes(window.map(sample => F64(sample.channels.east)))
+  h = List.filled_by(1024, j => ((north[j].powi(2) + east[j].powi(2)) / 2.0).sqrt())
+  List.filled_by(121, k => smoothed(h, hertz(k)) / smoothed(v, hertz(k)))
 }

@@ -1,0 +1,73 @@
+// A site's H/V curve: how much more the ground moves sideways than up and down, at each frequency.
+// Soft soil rings sideways, so the curve peaks at its resonance.
+import arrays
+import ./fourier { Amplitudes, frequency_count, window_samples }
+import ./instrument { samples_per_second }
+import ./station { Sample }
+
+// The curve goes from 0.5 to 16 Hz, with 24 points to the octave.
+const point_count = 121
+
+fn hertz_at(point: Int) -> F64 { 0.5 * (F64(point) / 24.0).exp2() }
+
+// Each point's weight for each of the Fourier frequencies (Konno and Ohmachi's smoothing). No point
+// falls on one of those, so x is never 0.
+const weights: [[F64; frequency_count]; point_count] = arrays.filled_by(point => {
+  arrays.filled_by(i => {
+    hertz = F64((i + 1) * samples_per_second) / F64(window_samples)
+    x = 40.0 * (hertz / hertz_at(point)).log10()
+    (x.sin() / x).powi(4)
+  })
+})
+
+// The natural logarithm of one window's H/V, at each point.
+pub type LogRatios = [F64; point_count]
+
+pub fn log_ratios(window: [Sample]) -> LogRatios {
+  require window.size == window_samples
+
+  vertical = fourier.amplitudes(arrays.filled_by(i => F64(window[i].channels.vertical)))
+  north = fourier.amplitudes(arrays.filled_by(i => F64(window[i].channels.north)))
+  east = fourier.amplitudes(arrays.filled_by(i => F64(window[i].channels.east)))
+  horizontal: Amplitudes =
+    arrays.filled_by(i => ((north[i] * north[i] + east[i] * east[i]) / 2.0).sqrt())
+
+  arrays.filled_by(point => {
+    // The two means have the same total weight, which cancels in their ratio.
+    var smooth_horizontal = 0.0, smooth_vertical = 0.0
+    for i, weight in weights[point] {
+      smooth_horizontal += weight * horizontal[i]
+      smooth_vertical += weight * vertical[i]
+    }
+
+    (smooth_horizontal / smooth_vertical).ln()
+  })
+}
+
+// `scatter` is the factor by which a window's ratio typically differs from `ratio`.
+pub data Point { hertz: F64, ratio: F64, scatter: F64 }
+
+pub type Curve { pub readonly points: [Point; point_count] }
+
+pub fn Curve.new(windows: [LogRatios]) -> Curve {
+  require not windows.is_empty()
+
+  count = F64(windows.size)
+  Curve {
+    points: arrays.filled_by(point => {
+      mean = windows.sum(logs => logs[point]) / count
+      variance = windows.sum(logs => (logs[point] - mean).powi(2)) / count
+      Point { hertz: hertz_at(point), ratio: mean.exp(), scatter: variance.sqrt().exp() }
+    }),
+  }
+}
+
+// The point with the highest ratio, or the lowest of those that tie.
+pub fn Curve.resonance(self) -> Point {
+  var peak = @points[0]
+  for point in @points {
+    if point.ratio > peak.ratio { peak = point }
+  }
+
+  peak
+}
