@@ -49,3 +49,30 @@ pub fn ratios(window: [Sample]) -> List<F64> {
   h = List.filled_by(1024, j => ((north[j].powi(2) + east[j].powi(2)) / 2.0).sqrt())
   List.filled_by(121, k => smoothed(h, hertz(k)) / smoothed(v, hertz(k)))
 }
+
+fn is_unmarked(sample: Sample) -> Bool {
+  marks = sample.marks
+  not (marks.motor or marks.pulse or marks.shaking or marks.clipped or marks.out_of_service)
+}
+
+// Where each whole window begins.
+pub fn window_starts(samples: [Sample]) -> List<Int> {
+  var starts = List<Int>(), at = 0
+  while at + 2048 <= samples.size {
+    if samples[at..at + 2048].all(sample => is_unmarked(sample)) {
+      starts.push(at)
+      at += 2048
+    } else {
+      at += 1
+    }
+  }
+
+  starts
+}
+
+// The samples that were lost to shaking, to clipping and to adjusting.
+pub fn losses(samples: [Sample]) -> (Int, Int, Int) {
+  shaking = samples.count(sample => sample.marks.shaking)
+  clipping = samples.count(sample => sample.marks.clipped and not sample.marks.shaking)
+  (shaking, clipping, samples.count(sample => not is_unmarked(sample)) - shaking - clipping)
+}
