@@ -163,7 +163,7 @@ pub fn turn_motors(edit station: Station, steps: [Steps; 3]) {
 
 // These are what the latest forecast found, when it ended, and what the detector said then.
 pub spec fn is_latest(forecasts: [Forecast; 3], now: Size, is_shaking: Bool) -> Bool {
-  last settling.forecast(watched) returned found
+  last settling.forecast(watched) returned some(found)
     and forecasts == found
     and now == watched.now
     and is_shaking == watched.is_shaking()
@@ -173,7 +173,7 @@ pub spec fn is_latest(forecasts: [Forecast; 3], now: Size, is_shaking: Bool) -> 
 // Returns none if the ground is still shaking too much at `deadline`.
 pub fn center_at_once(edit station: Station, deadline: Size) -> Outcome? {
   claim (result is some(:centered(_)))
-    == (last settling.forecast returned forecasts and all_centered(forecasts))
+    == (last settling.forecast returned some(forecasts) and all_centered(forecasts))
 
   claim given_up_on() == if result is some(:stuck(masses)) { in_order(masses) } else { [] }
   claim if result is some(:stuck(_)) { given_up_on().size > 0 }
@@ -189,7 +189,7 @@ pub fn center_at_once(edit station: Station, deadline: Size) -> Outcome? {
 
   var centering = Centering.new()
   loop {
-    forecasts = settling.forecast(edit station)
+    forecasts = settling.forecast(edit station) else panic("there's no survey during the setup")
     match centering.plan(forecasts, station.now, station.is_shaking()) {
       :finish(outcome) => return outcome
       :turn(_) if station.is_shaking() and station.now >= deadline => return none

@@ -24,7 +24,8 @@ test "the masses settle where it says, within 2 minutes at any site" (seed: Int)
     :centered(positions) = center(edit station) else panic("it wasn't centered")
     expect station.now < 12_000
     station.hold(:idle, 6000)
-    for i, truth in settling.average(edit station, 200) {
+    truths = settling.average(edit station, 200) else panic("no average")
+    for i, truth in truths {
       expect positions[i].abs() <= 200
       expect (truth.mean - positions[i]).abs() < 100
     }

@@ -1,6 +1,8 @@
 // What the field team is told as the visit goes on.
+import ./curve { Point }
 import ./instrument { Axis, Millivolts, samples_per_second }
 import ./response { Response }
+import ./survey { Tally }
 
 pub type Event =
   | unlocked
@@ -14,6 +16,9 @@ pub type Event =
   | drifted([Millivolts; 3])
   | postponed
   | cut_short
+  | surveyed(Tally)
+  | resonance(Point)
+  | survey_incomplete
   | locking
   | not_locked(Axis)
   | ready_to_carry
@@ -37,6 +42,21 @@ fn describe_response(axis: Axis, found: Response) -> Text {
   }
 }
 
+fn describe_survey(tally: Tally) -> Text {
+  lost = tally.lost
+  "survey: {tally.windows} of {tally.wanted} windows, "
+    + "with {lost.shaking / samples_per_second} s lost to shaking, "
+    + "{lost.clipping / samples_per_second} s to clipping "
+    + "and {lost.adjusting / samples_per_second} s to adjusting"
+}
+
+// This goes through an Int, so that a proof can see how a line ends. Sensors that don't move at all
+// would give a ratio of 0/0.
+fn two_places(value: F64) -> Text {
+  hundredths = (value * 100.0).round().to_int(low: 0) else return "unknown"
+  "{hundredths / 100}.{(hundredths % 100).zero_pad(2)}"
+}
+
 fn Event.text(self) -> Text {
   match self {
     :unlocked => "unlocked"
@@ -50,6 +70,9 @@ fn Event.text(self) -> Text {
     :drifted([u, v, w]) => "routine centering, from U {u} mV, V {v} mV, W {w} mV"
     :postponed => "routine centering is postponed while the ground shakes"
     :cut_short => "routine centering was cut short by the end of the recording"
+    :surveyed(tally) => describe_survey(tally)
+    :resonance(peak) => "resonance at {two_places(peak.hertz)} Hz, H/V {two_places(peak.ratio)}"
+    :survey_incomplete => "FAULT: the survey is incomplete"
     :locking => "locking"
     :not_locked(axis) => "DO NOT CARRY: {axis.label} isn't confirmed locked"
     :ready_to_carry => "all three masses are confirmed locked: ready to carry"
@@ -77,3 +100,4 @@ pub fn line(now: Size, event: Event) -> Text {
 }
 
 expect line(372_599, :still_locked(:v)) == "1:02:05  FAULT: V didn't unlock"
+expect [0.5, 3.046, 9.999, 0.0 / 0.0].map(two_places) == ["0.50", "3.05", "10.00", "unknown"]

@@ -18,12 +18,14 @@ import ./simulator/ground { Shake }
 import ./simulator/mass { Fault }
 import ./simulator/site { Conditions, Site }
 import ./station { Recorder, Sample }
+import ./survey { WindowCount }
 import ./visit { Outcome }
 
 // Unlocks, centers and tests a simulated seismometer, records the ground's motion as CSV, and
 // locks the seismometer again.
 data Options {
   record: Length = 30m,                     // how long to record, after the setup
+  survey: WindowCount?,                     // find the resonance from this many windows
   site: Int = 1,                            // which site and instrument to simulate
   warming: Degrees = 6.0,                   // how many °C warmer the site is than the van
   shake: List<(Length, Length, Strength)>,  // shake the ground, STRENGTH times as much as usual
@@ -32,6 +34,7 @@ data Options {
 
 Options is cli.Cli {
   record as "--record LENGTH",
+  survey as "--survey WINDOWS",
   site as "--site NUMBER",
   warming as "--warming DEGREES",
   shake as "--shake START LENGTH STRENGTH",
@@ -118,7 +121,7 @@ claim never uses Net except [Messages.add, Messages.send]
 
 // Neither a signal nor a closed pipe can end the command in the middle of a visit, and no row or
 // line can hold one up for good. A plain print would block past a signal, and die at a closed pipe.
-claim before visit.run(_) inside sockets.until_signal { true }
+claim before visit.run(_, _) inside sockets.until_signal { true }
 claim never uses Stdout.write except [io.write_stdout, cli.read, cli.report]
 claim never uses Stderr.write except [cli.read, cli.report]
 
@@ -167,7 +170,7 @@ fn main() -> u8 {
     outcome = with Instrument = Site.new(options.conditions()),
         Recorder = edit output,
         Journal = edit messages {
-      visit.run(samples_in(options.record))
+      visit.run(samples_in(options.record), options.survey)
     }
 
     finish(edit output, edit messages, outcome)

@@ -200,6 +200,66 @@ test "a centering that was postponed and never began isn't cut short" with scena
   })
 }
 
+test "a survey stops when it has enough, and says what it found and what it lost" with scenarios {
+  set_time_limit(120s)
+  (arguments, line) = each(
+    ("--survey 30", "0:12:43  resonance at 2.24 Hz, H/V 3.51"),
+    (
+      "--site 3 --shake 5m 2m 40 --shake 10m 20s 100000 --survey 30",
+      "0:16:05  survey: 30 of 30 windows, with 171 s lost to shaking, 19 s to clipping and 82 s "
+        + "to adjusting",
+    ),
+    (
+      "--site 2 --warming 40 --survey 30",
+      "0:17:30  survey: 30 of 30 windows, with 0 s lost to shaking, 0 s to clipping and 337 s "
+        + "to adjusting",
+    ),
+  )
+  with_tool(() => {
+    visit = run_command(arguments)
+    expect visit.exit_code == 0 and visit.stderr.contains("\n{line}\n")
+  })
+}
+
+test "a survey that runs out of time is a fault, and has a resonance only with ten windows"
+    with scenarios {
+  lost = "with 0 s lost to shaking, 0 s to clipping and 91 s to adjusting"
+  with_tool(() => {
+    longer = run_command("--site 4 --record 6m --survey 30")
+    expect longer.exit_code == 1
+      and longer.stderr.lines().last_items(5)[..4] == [
+        "0:07:06  survey: 13 of 30 windows, {lost}",
+        "0:07:06  resonance at 2.38 Hz, H/V 3.20",
+        "0:07:06  FAULT: the survey is incomplete",
+        "0:07:06  locking",
+      ]
+
+    shorter = run_command("--site 4 --record 4m --survey 10")
+    expect shorter.exit_code == 1
+      and shorter.stderr.lines().last_items(4)[..3] == [
+        "0:05:06  survey: 7 of 10 windows, {lost}",
+        "0:05:06  FAULT: the survey is incomplete",
+        "0:05:06  locking",
+      ]
+  })
+}
+
+test "a survey's lines take their place among a visit's other faults" with scenarios {
+  set_time_limit(120s)
+  jammed = "--warming 25 --fault w jammed-motor"
+  with_tool(() => {
+    expect not run_command("--survey 10 --fault v dead-coil").stderr.contains("survey")
+    expect run_command("--survey 10 --record 0s --fault v slipping-clamp").exit_code == 3
+
+    cut = run_command("{jammed} --record 9m --survey 1000")
+    expect cut.stderr.contains("{cut_short}0:10:06  FAULT: W couldn't be centered\n0:10:06  survey")
+
+    failed = run_command("{jammed} --survey 20")
+    expect failed.exit_code == 1 and not_centered(failed.stderr) == "0:10:22 W"
+    expect failed.stderr.contains("20 of 20 windows") and failed.stderr.count("FAULT") == 1
+  })
+}
+
 test "a wrong option unlocks nothing" with scenarios {
   with_tool(() => {
     for arguments in [
@@ -211,6 +271,10 @@ test "a wrong option unlocks nothing" with scenarios {
       "--shake 1m 1m 0",
       "--shake -1m 1m 5",
       "--fault x dead-coil",
+      "--survey 9",
+      "--survey 1001",
+      "--survey 10.5",
+      "--survey",
     ] {
       refused = run_command(arguments)
       expect refused.exit_code == 2 and refused.stdout == ""

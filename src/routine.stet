@@ -26,8 +26,8 @@ spec fn unended() -> Int {
     - Centering.plan.calls.count(call => call.result is some(:finish(:stuck(_))))
 }
 
-// Records for `samples`, or until the recorder fails or is canceled. Returns false if a centering
-// failed.
+// Records for `samples`, or until the station's survey is complete, or the recorder fails or is
+// canceled. Returns false if a centering failed.
 pub fn record(edit station: Station, samples: Size) -> Bool {
   // No move starts while the detector is active, and nothing else drives the instrument.
   claim before centering.turn_motors(at_start, _) { not at_start.is_shaking() }
@@ -54,9 +54,11 @@ pub fn record(edit station: Station, samples: Size) -> Bool {
       and (if event is :centered(_) | :cut_short { unended() == 1 })
   }
 
-  // It records for just as long as it's asked, unless samples are being lost or it's told to stop.
+  // It records for just as long as it's asked, unless samples are being lost, it's told to stop or
+  // its survey has enough.
   claim (last Recorder.flush returned answer and answer is not :done)
     or station.now == (old station).now + samples
+    or (station.has_surveyed_enough() and station.now < (old station).now + samples)
 
   // Every sample of the recording is in service, if the station was.
   claim before Recorder.write(sample) { sample.marks.out_of_service != (old station).is_in_service }
@@ -75,7 +77,7 @@ pub fn record(edit station: Station, samples: Size) -> Bool {
       break
     }
 
-    forecasts = settling.forecast(edit station)
+    forecasts = settling.forecast(edit station) else break
     if not station.is_shaking() { is_postponed = false }
     if under_way is none and (station.now < rest_until or not has_drifted(forecasts)) { continue }
 
@@ -106,7 +108,7 @@ pub fn record(edit station: Station, samples: Size) -> Bool {
     }
   }
 
-  while station.now < end {
+  while station.now < end and not station.has_surveyed_enough() {
     invariant station.now <= end
 
     _ = station.listen()

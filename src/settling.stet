@@ -45,11 +45,12 @@ pub fn predict(windows: [Window; 3]) -> Forecast {
   Forecast { current, settled: settled.clamp(-stop_millivolts, stop_millivolts), pace }
 }
 
-// Listens for `samples`, and returns each mass's mean position.
-pub fn average(edit station: Station, samples: Size) -> [Window; 3] {
+// Listens for `samples`, and returns each mass's mean position. Like `forecast`, it stops for a
+// complete survey.
+pub fn average(edit station: Station, samples: Size) -> [Window; 3]? {
   require 0 < samples <= window_samples
-  claim station.listened().size == (old station).listened().size + samples
-  claim station.now == (old station).now + samples
+  claim result is none or station.listened().size == (old station).listened().size + samples
+  claim result is none or station.now == (old station).now + samples
 
   var sums = [0; 3], touched_stop = [false; 3]
   for _done in 0..samples {
@@ -60,15 +61,18 @@ pub fn average(edit station: Station, samples: Size) -> [Window; 3] {
       sums[i] += reading.position
       touched_stop[i] = touched_stop[i] or reading.is_at_stop()
     }
+
+    if station.has_surveyed_enough() { return none }
   }
 
   triples.map([0, 1, 2], i => Window { mean: sums[i] / samples, touched_stop: touched_stop[i] })
 }
 
-// Watches the masses for 9 seconds.
-pub fn forecast(edit station: Station) -> [Forecast; 3] {
-  claim station.listened().size == (old station).listened().size + 900
-  claim station.now == (old station).now + 900
+// Watches the masses for 9 seconds. If a sample completes a survey, it stops there and returns
+// none.
+pub fn forecast(edit station: Station) -> [Forecast; 3]? {
+  claim result is none or station.listened().size == (old station).listened().size + 900
+  claim result is none or station.now == (old station).now + 900
 
   for _done in 0..swing_samples {
     // This shortens the search for the proof.
@@ -76,10 +80,11 @@ pub fn forecast(edit station: Station) -> [Forecast; 3] {
     invariant station.now == (old station).now + _done
 
     _ = station.listen()
+    if station.has_surveyed_enough() { return none }
   }
 
-  first = average(edit station, window_samples)
-  second = average(edit station, window_samples)
-  third = average(edit station, window_samples)
+  first = try average(edit station, window_samples)
+  second = try average(edit station, window_samples)
+  third = try average(edit station, window_samples)
   triples.map([0, 1, 2], i => predict([first[i], second[i], third[i]]))
 }

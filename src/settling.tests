@@ -40,9 +40,10 @@ test "nine seconds after a long move, it's within a tenth of the way that's left
     var station = Station.new()
     station.hold(:open_clamps(all_masses), 300)
     station.hold(:motors([:up, :down, :up]), 800)
-    forecasts = forecast(edit station)
+    forecasts = forecast(edit station) else panic("no forecast")
     station.hold(:idle, 9000)
-    for i, truth in average(edit station, 200) {
+    truths = average(edit station, 200) else panic("no average")
+    for i, truth in truths {
       left = (truth.mean - forecasts[i].current).abs()
       expect left > 700
       expect (truth.mean - forecasts[i].settled).abs() < left / 10

@@ -3,6 +3,7 @@
 import ./channels { Channels }
 import ./detector { Detector }
 import ./instrument { Drive, Frame, Instrument, samples_per_second }
+import ./survey { Survey }
 
 // A motor moves a mass at up to 130,000 counts, and three make 225,000 on the vertical channel.
 // The slowest spring takes 8 s × ln(225,000 / 0.5) = 104 s to bring that below half a count.
@@ -35,6 +36,7 @@ pub port Recorder {
 pub unique type Station {
   pub readonly now: Size = 0,  // the number of the next sample
   pub readonly is_in_service: Bool = false,
+  pub readonly survey: Survey? = none,  // It's given each sample that's in service.
   detector: Detector = Detector.new(),
 
   // Each is the first sample that's clear of that mark.
@@ -84,13 +86,22 @@ pub fn Station.new() -> Station {
 
 pub fn Station.is_shaking(self) -> Bool { @detector.is_active() }
 
+pub fn Station.has_surveyed_enough(self) -> Bool { @survey?.is_complete() else false }
+
 // Every frame since a motor or the coil was last on.
 pub spec fn Station.listened(self) -> [Frame] { @detector.listened }
 
 // Samples are marked as out of service except between these two calls.
-pub fn Station.enter_service(edit self) { @is_in_service = true }
+pub fn Station.enter_service(edit self, take survey: Survey? = none) {
+  @is_in_service = true
+  @survey = survey
+}
 
-pub fn Station.leave_service(edit self) { @is_in_service = false }
+// Hands the survey back.
+pub fn Station.leave_service(edit self) -> Survey? {
+  @is_in_service = false
+  @survey.take()
+}
 
 // Applies `drive` for one sample, records that sample, and returns its readings.
 pub fn Station.tick(edit self, drive: Drive) -> Frame {
@@ -151,7 +162,9 @@ pub fn Station.tick(edit self, drive: Drive) -> Frame {
     out_of_service: not @is_in_service,
   }
 
-  Recorder.write(Sample { number, channels: channels.from_frame(frame), marks })
+  recorded = Sample { number, channels: channels.from_frame(frame), marks }
+  if edit @survey is some(under_way) { under_way.add(recorded) }
+  Recorder.write(recorded)
   frame
 }
 

@@ -6,23 +6,31 @@ import ./journal { Event, Journal }
 import ./routine
 import ./setup
 import ./station { Recorder, Station }
+import ./survey { Survey, WindowCount }
 
 pub type Outcome =
   | sound   // The masses are locked, and nothing went wrong.
   | faulty  // The masses are locked, but something went wrong before that.
   | not_locked
 
+fn report_survey(now: Size, ended: Survey) {
+  Journal.note(now, :surveyed(ended.tally()))
+  if ended.curve() is some(found) { Journal.note(now, :resonance(found.resonance())) }
+  if not ended.is_complete() { Journal.note(now, :survey_incomplete) }
+}
+
 // Returns false if there was a fault.
-fn work(edit station: Station, samples: Size) -> Bool {
+fn work(edit station: Station, samples: Size, windows: WindowCount?) -> Bool {
   claim centering.named() == centering.given_up_on()
   claim if result { centering.given_up_on().size == 0 }
 
   if not setup.run(edit station) { return false }
   Journal.note(station.now, :recording)
-  station.enter_service()
+  station.enter_service(windows.map(wanted => Survey.new(wanted)))
   is_sound = routine.record(edit station, samples)
-  station.leave_service()
-  is_sound
+  ended = station.leave_service() else return is_sound
+  report_survey(station.now, ended)
+  is_sound and ended.is_complete()
 }
 
 fn report_locks(now: Size, loose: Masses) {
@@ -40,8 +48,9 @@ fn report_locks(now: Size, loose: Masses) {
   if not loose.has(true) { Journal.note(now, :ready_to_carry) }
 }
 
-// Sets the instrument up, records for `samples`, and locks it.
-pub fn run(samples: Size) -> Outcome {
+// Sets the instrument up, records for `samples`, and locks it. If it's to survey the site, the
+// recording also ends once it has that many `windows`.
+pub fn run(samples: Size, windows: WindowCount? = none) -> Outcome {
   // It's declared ready to carry only if the last check found no mass loose, and the instrument
   // isn't driven again after that.
   claim before Journal.note(_, event) {
@@ -64,7 +73,7 @@ pub fn run(samples: Size) -> Outcome {
 
   // It goes into service only after a good setup, and from then on no move starts while the
   // shaking detector is active.
-  claim before Station.enter_service(_) { last setup.run returned true }
+  claim before Station.enter_service(_, _) { last setup.run returned true }
   claim before centering.turn_motors(at_start, _) {
     not Station.enter_service called or not at_start.is_shaking()
   }
@@ -91,7 +100,7 @@ pub fn run(samples: Size) -> Outcome {
   claim never uses Recorder.write except [Station.tick]
 
   var station = Station.new()
-  is_sound = work(edit station, samples)
+  is_sound = work(edit station, samples, windows)
 
   Journal.note(station.now, :locking)
   loose = clamps.lock(edit station)

@@ -3,6 +3,7 @@ import ./fakes { Diary, Tape }
 import ./instrument { Axis, Drive, Frame, Masses, Reading, all_masses, full_scale, stop_millivolts }
 import ./channels
 import ./journal { Event }
+import ./model
 import ./response { Verdict }
 import ./simulator/ground { Shake }
 import ./simulator/mass { Build, Fault }
@@ -276,6 +277,24 @@ test "when the recorder fails, the masses are locked early"
   expect Journal.events().last() == :ready_to_carry
 }
 
+test "a survey ends with the sample that completes it, or else on time"
+    with Instrument = Site.new(Conditions {}) {
+  // The setup's marks last for 82 s here. The last 24 s of a recording have no rounds.
+  needed = 8200 + 10 * 2048
+  samples = needed + each(-1, 0, 1, 1000, 100_000)
+  expect (run(samples, 10) == :sound) == (samples >= needed)
+  expect Recorder.samples.count(sample => not sample.marks.out_of_service) == min(samples, needed)
+  expect Journal.events().has(:survey_incomplete) == (samples < needed)
+}
+
+test "a survey whose recorder fails is still reported" with Instrument = Site.new(Conditions {}) {
+  Recorder.room = 40_000
+  expect run(1_000_000, 30) == :faulty
+  [:surveyed(tally), :resonance(_), :survey_incomplete, :locking, :ready_to_carry] =
+    Journal.events().last_items(5) else panic("other events")
+  expect tally.windows == model.window_starts(Recorder.samples).size
+}
+
 type Breakdown = frozen(Frame) | flickering(Frame, Frame) | scrambled
 
 // From sample `breaks_at` on, its sensors give nonsense. It keeps every drive.
@@ -310,7 +329,7 @@ test "whatever the sensors say, the visit ends by closing the clamps" (breakdown
   site = Site.new(Conditions { warming_degrees: 6.0 })
   breaks_at = each(400, 6000, 7000)
   with Instrument = Broken { site, breakdown, breaks_at, rng: random.new(1) } {
-    _ = run(30_000)
+    _ = run(30_000, each(none, 10))
     expect Instrument.drives.size < 36 * 60 * 100
     expect Instrument.drives.last_items(400)
       == List.filled(300, Drive.close_clamps) + List.filled(100, Drive.coil)
