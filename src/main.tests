@@ -203,6 +203,8 @@ test "a centering that was postponed and never began isn't cut short" with scena
 test "a survey stops when it has enough, and says what it found and what it lost" with scenarios {
   set_time_limit(120s)
   (arguments, line) = each(
+    // A centering falls due in this one's last window.
+    ("--warming 25 --survey 16", "0:07:56  resonance at 2.24 Hz, H/V 3.48"),
     ("--survey 30", "0:12:43  resonance at 2.24 Hz, H/V 3.51"),
     (
       "--site 3 --shake 5m 2m 40 --shake 10m 20s 100000 --survey 30",

@@ -88,17 +88,23 @@ pub fn record(edit station: Station, samples: Size) -> Bool {
       continue
     }
 
+    // A move would spoil a survey that's nearly finished.
+    is_held_back = station.is_filling_last_window()
     if under_way is none {
+      if is_held_back { continue }
       Journal.note(station.now, :drifted(triples.map(forecasts, f => f.current)))
     }
 
-    var current = under_way.take() else Centering.new()
+    var current = under_way else Centering.new()
     match current.plan(forecasts, station.now, is_shaking: false) {
+      // The plan is dropped, so that no motor is judged on a move that it didn't make.
+      :turn(_) if is_held_back => {}
       :turn(steps) => {
         centering.turn_motors(edit station, steps)
         under_way = take current
       }
       :finish(outcome) => {
+        under_way = none
         centering.report(station.now, outcome)
         if outcome is :stuck(masses) {
           failed = triples.map([0, 1, 2], i => failed[i] or masses[i])

@@ -1,10 +1,13 @@
 import random
+import ./channels { Channels }
 import ./clamps
 import ./fakes { Diary, Tape, typical }
 import ./instrument { Axis, Drive, Frame, Masses, axes_of }
 import ./simulator/ground { Shake }
 import ./simulator/mass { Build, Fault }
 import ./simulator/site { Conditions, Site }
+import ./station { Marks, Sample }
+import ./survey { Survey, WindowCount }
 
 with Recorder = Tape {}, Journal = Diary {}
 
@@ -214,4 +217,81 @@ test "whenever the recording ends, a centering has one ending, and no sound mass
 
   // By then, U's motor has had its two moves.
   if jammed[0] and shakes.is_empty() and end > 10m { expect not is_sound }
+}
+
+// Records for a survey that already has `head_start` unmarked samples, once `rest` has passed since
+// unlocking. Returns whether it's complete, with no centering failed.
+fn survey_for(wanted: WindowCount, head_start: Size, rest: Size = 0) -> Bool {
+  var begun = Survey.new(wanted), station = Station.new()
+  for number in 0..head_start {
+    channels = Channels { vertical: number % 3, north: number % 5, east: number % 7 }
+    begun.add(Sample { number, channels, marks: Marks {} })
+  }
+
+  _ = clamps.unlock(edit station)
+  station.hold(:idle, rest)
+  station.enter_service(begun)
+  record(edit station, instrument.samples_in(30m)) and station.has_surveyed_enough()
+}
+
+test "a move is held back from the first sample of a survey's last window, and no sooner" {
+  due = with Instrument = drifting() {
+    _ = survey_for(30, head_start: 0, rest: 11_000)
+    Instrument.starts[0]
+  }
+
+  // When the move is due, the 30th window has this many samples.
+  filled = each(-1, 0, 1, 2047, 2048)
+  Journal.entries.clear()
+  with Instrument = drifting() {
+    expect survey_for(30, head_start: 29 * 2048 + filled - (due - 11_301), rest: 11_000)
+    if filled > 0 {
+      expect Instrument.starts.is_empty() and Journal.events().is_empty()
+      expect Instrument.now == due + 2048 - filled
+    } else {
+      expect Instrument.starts[0] == due
+    }
+  }
+}
+
+// U begins 3 V out, so it's first moved at 12 s, while the unlocking still marks the samples.
+fn off_center(shakes: List<Shake>) -> Watched {
+  builds = [Build { ..typical, offset_millivolts: 3000.0 }, typical, typical]
+  Watched { site: Site.with_builds(Conditions { shakes }, builds) }
+}
+
+test "a paused centering makes no move in the last window, and its motor isn't blamed for that" {
+  // The jolts spoil the window five times, each after a round or two in calm.
+  var shakes = [Shake { start: 13s, length: 3m, strength: 30.0 }]
+    + List.filled_by(5, i => Shake { start: 222s + 30s * i, length: 1s, strength: 30.0 })
+  with Instrument = off_center(shakes) {
+    expect survey_for(10, head_start: 9 * 2048)
+    expect Instrument.starts.size == 1 and Instrument.now > 36_000
+  }
+
+  expect Journal.events().filter(event => event is not :postponed)[..] is [:drifted(_), :cut_short]
+}
+
+test "a paused centering that needs no further move is centered in the last window" {
+  starts = with Instrument = off_center([]) {
+    expect record_for(2m)
+    Instrument.starts
+  }
+
+  Journal.entries.clear()
+  shake = Shake { start: 10ms * starts[starts.size - 1] + 1s, length: 3m, strength: 30.0 }
+  with Instrument = off_center([shake]) {
+    expect survey_for(10, head_start: 9 * 2048)
+    expect Instrument.starts == starts
+  }
+
+  expect Journal.events()[..] is [:drifted(_), :postponed, :centered(_)]
+}
+
+// The jolt throws the masses against their stops, and the mark for that outlasts the shaking.
+test "once the last window is spoiled, centering goes on as usual"
+    with Instrument = off_center([Shake { start: 130s, length: 1s, strength: 1e5 }]) {
+  expect survey_for(10, head_start: 9 * 2048, rest: 11_000)
+  expect Journal.events()[..] is [:postponed, :drifted(_), :centered(_)]
+  expect Recorder.samples[Instrument.starts[0] - 1].marks == Marks { clipped: true }
 }

@@ -88,6 +88,8 @@ pub fn Station.is_shaking(self) -> Bool { @detector.is_active() }
 
 pub fn Station.has_surveyed_enough(self) -> Bool { @survey?.is_complete() else false }
 
+pub fn Station.is_filling_last_window(self) -> Bool { @survey?.is_filling_last_window() else false }
+
 // Every frame since a motor or the coil was last on.
 pub spec fn Station.listened(self) -> [Frame] { @detector.listened }
 

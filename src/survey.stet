@@ -46,6 +46,10 @@ pub fn Survey.add(edit self, sample: Sample) {
 
 pub fn Survey.is_complete(self) -> Bool { @windows.size >= @wanted }
 
+pub fn Survey.is_filling_last_window(self) -> Bool {
+  @windows.size == @wanted - 1 and not @unfinished.is_empty()
+}
+
 pub fn Survey.tally(self) -> Tally {
   Tally { windows: @windows.size, wanted: @wanted, lost: @lost }
 }

@@ -8,6 +8,8 @@ import ./response { Verdict }
 import ./simulator/ground { Shake }
 import ./simulator/mass { Build, Fault }
 import ./simulator/site { Conditions, Site }
+import ./station { Marks }
+import ./survey { Losses, Tally }
 import ./triples
 
 with Recorder = Tape {}, Journal = Diary {}
@@ -293,6 +295,49 @@ test "a survey whose recorder fails is still reported" with Instrument = Site.ne
   [:surveyed(tally), :resonance(_), :survey_incomplete, :locking, :ready_to_carry] =
     Journal.events().last_items(5) else panic("other events")
   expect tally.windows == model.window_starts(Recorder.samples).size
+}
+
+// The count is chosen so that the last window is about when the first centering falls due.
+test "a survey is the plain visit until its last window, which no move spoils" (
+  seed: Int,
+  jammed: Masses,
+) {
+  set_time_limit(120s)
+  var rng = random.new(seed), plain = Tape {}
+  shakes = List.filled_by(rng.below(4), _ => Shake {
+    start: 1s * rng.between(300, 900),
+    length: 1s * rng.between(1, 150),
+    strength: F64(10).powi(rng.between(1, 5)),
+  })
+
+  site = Site.new(Conditions { seed, warming_degrees: F64(rng.between(20, 30)), shakes })
+  with Instrument = Jamming { site, jammed, jams_at: 18_000 }, Recorder = edit plain {
+    _ = run(120_000)
+  }
+
+  due = Journal.entries.first_where(entry => entry.1 is :drifted(_) | :postponed)?.0 else 0
+  plain_starts = model.window_starts(plain.samples)
+  wanted = max(10, plain_starts.count(start => start < due) + rng.below(2))
+  Journal.entries.clear()
+  with Instrument = Jamming { site, jammed, jams_at: 18_000 } { _ = run(120_000, wanted) }
+
+  recording = Recorder.samples.filter(sample => not sample.marks.out_of_service)
+  starts = model.window_starts(recording)
+  (shaking, clipping, adjusting) = model.losses(recording)
+  lost = Losses { shaking, clipping, adjusting }
+  expect Journal.events().has(:surveyed(Tally { windows: starts.size, wanted, lost }))
+  expect Journal.events().has(:survey_incomplete) == (starts.size != wanted)
+  expect recording.size == if starts.size < wanted { 120_000 } else { starts[wanted - 1] + 2048 }
+  expect Journal.events().all(event => event is not :not_centered(axis) or jammed[Int(axis)])
+
+  last_from = starts.get(wanted - 2).map(start => start + 2048) else recording.size
+  var has_last_begun = false, is_filling = false
+  for i, sample in recording {
+    expect has_last_begun or sample == plain.samples[sample.number]
+    expect not (is_filling and sample.marks.motor)
+    is_filling = i >= last_from and sample.marks == Marks {}
+    has_last_begun = has_last_begun or is_filling
+  }
 }
 
 type Breakdown = frozen(Frame) | flickering(Frame, Frame) | scrambled
