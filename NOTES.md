@@ -76,4 +76,5 @@ None.
 - If a write of the rows fails, the survey still counts the samples that were recorded until the
   recording stopped.
 - The curve is written even if a mass is loose, and doesn't wait for a reader of the journal or the
-  rows. FILE is replaced whole or not at all, so it can't be a named pipe or standard output.
+  rows. FILE is replaced whole or not at all, so it can't be a pipe. /dev/stdout and /dev/stderr are
+  written directly, and the curve then comes before the last rows or lines.

@@ -71,3 +71,12 @@ pub fn Curve.resonance(self) -> Point {
 
   peak
 }
+
+pub fn Curve.csv(self) -> Text {
+  var text = "hertz,ratio,scatter\n"
+  for point in @points {
+    text.add("{point.hertz.to_fixed(3)},{point.ratio.to_fixed(3)},{point.scatter.to_fixed(3)}\n")
+  }
+
+  text
+}

@@ -10,6 +10,7 @@ import cli
 import io
 import sockets
 import tasks
+import ./curve { Curve }
 import ./instrument { Axis, Instrument, samples_in }
 import ./journal { Journal }
 import ./messages { Messages }
@@ -26,15 +27,17 @@ import ./visit { Outcome }
 data Options {
   record: Length = 30m,                     // how long to record, after the setup
   survey: WindowCount?,                     // find the resonance from this many windows
+  curve: cli.File?,                         // save the survey's H/V curve there, as CSV
   site: Int = 1,                            // which site and instrument to simulate
   warming: Degrees = 6.0,                   // how many °C warmer the site is than the van
   shake: List<(Length, Length, Strength)>,  // shake the ground, STRENGTH times as much as usual
   fault: List<(Axis, Fault)>,               // give one mass a fault
-}
+} where curve is none or survey is not none, "--curve needs --survey"
 
 Options is cli.Cli {
   record as "--record LENGTH",
   survey as "--survey WINDOWS",
+  curve as "--curve FILE",
   site as "--site NUMBER",
   warming as "--warming DEGREES",
   shake as "--shake START LENGTH STRENGTH",
@@ -125,8 +128,28 @@ claim before visit.run(_, _) inside sockets.until_signal { true }
 claim never uses Stdout.write except [io.write_stdout, cli.read, cli.report]
 claim never uses Stderr.write except [cli.read, cli.report]
 
+// Returns whether it could.
+fn save_curve(path: Path, found: Curve) -> Bool {
+  text = found.csv()
+  {
+    io.save(path, text) catch io.Error { reason: :canceled, .. } {
+      // After a signal there's no time to wait for the disk.
+      tasks.uncanceled(1.5s, () => io.save(path, text, durable: false))
+    }
+  } catch _ {
+    return false
+  }
+
+  true
+}
+
 // Writes the last rows and lines, and returns the exit code.
-fn finish(edit output: Output, edit messages: Messages, outcome: Outcome) -> u8 {
+fn finish(
+  edit output: Output,
+  edit messages: Messages,
+  outcome: Outcome,
+  is_curve_lost: Bool,
+) -> u8 {
   claim output.buffer.is_empty() and output.samples == (old output).samples
   claim output.is_incomplete == ((old output).is_incomplete or io.write_stdout failed _)
   claim before Messages.add(_, text) { not text.contains("ready") }
@@ -135,7 +158,7 @@ fn finish(edit output: Output, edit messages: Messages, outcome: Outcome) -> u8 
 
   // A loose mass comes before any other trouble, and 0 means that there was none.
   claim (result == 3) == (outcome is :not_locked)
-  claim (result == 0) == (outcome is :sound and not output.is_incomplete)
+  claim (result == 0) == (outcome is :sound and not output.is_incomplete and not is_curve_lost)
   claim result is 0 | 1 | 3
 
   messages.send()
@@ -146,10 +169,11 @@ fn finish(edit output: Output, edit messages: Messages, outcome: Outcome) -> u8 
     messages.add("seismo: a write failed, so the output is incomplete")
   }
 
+  if is_curve_lost { messages.add("seismo: the curve couldn't be written") }
   messages.finish()
 
   match outcome {
-    :sound => if output.is_incomplete { 1 } else { 0 }
+    :sound => if output.is_incomplete or is_curve_lost { 1 } else { 0 }
     :faulty => 1
     :not_locked => 3
   }
@@ -158,22 +182,27 @@ fn finish(edit output: Output, edit messages: Messages, outcome: Outcome) -> u8 
 fn main() -> u8 {
   // Valid options give one visit, and its outcome decides the exit code.
   claim visit.run.calls.size == Int(cli.read<Options> returned _)
-  claim after visit.run returned outcome { finish(outcome: outcome) returned result }
+  claim after visit.run returned findings { finish(outcome: findings.outcome) returned result }
   claim if result == 3 { Signals.exit_with_signal never called }
 
   options = cli.read<Options>("seismo") catch e { return cli.report(e) }
 
   // A signal cancels the visit's waits. Rows that are half written then get 2 s, locking takes
-  // milliseconds and the last lines get 5 s. The 9 s have to outlast those, or a 3 would be lost.
+  // milliseconds, the curve gets 1.5 s and the last lines 5 s. The 9 s have to outlast those, or a
+  // 3 would be lost.
   (exit_code, received) = sockets.until_signal([:int, :term, :hup, :quit], 9s, () => {
     var output = Output { buffer: copy rows.header.bytes }, messages = Messages.new()
-    outcome = with Instrument = Site.new(options.conditions()),
+    findings = with Instrument = Site.new(options.conditions()),
         Recorder = edit output,
         Journal = edit messages {
       visit.run(samples_in(options.record), options.survey)
     }
 
-    finish(edit output, edit messages, outcome)
+    // This comes first, since the last rows and lines may have to wait for their readers.
+    is_curve_lost = options.curve is some(file)
+      and findings.curve is some(found)
+      and not save_curve(file.path(), found)
+    finish(edit output, edit messages, findings.outcome, is_curve_lost)
   })
 
   // A shell expects the command to end by the signal, but a loose mass matters more.

@@ -1,5 +1,5 @@
 // These tests run the real main on a simulated machine.
-import server/scenarios { run_command }
+import server/scenarios { read_file, run_command, write_file }
 
 fn with_tool(scene: fn()) { scenarios.run(main, autostart: false, scene) }
 
@@ -262,6 +262,48 @@ test "a survey's lines take their place among a visit's other faults" with scena
   })
 }
 
+test "the curve replaces an old one" with scenarios {
+  with_tool(() => {
+    write_file("curve.csv", "old\n".repeat(9999))
+    expect run_command("--survey 30 --curve curve.csv").exit_code == 0
+    saved = read_file("curve.csv") else panic("no curve")
+    expect saved.starts_with("hertz,ratio,scatter\n0.500,1.011,1.942\n0.515,1.033,1.834\n")
+    expect saved.count("\n") == 122 and saved.lines()[121].starts_with("16.000,")
+  })
+}
+
+test "the curve is written just when there's a resonance" with scenarios {
+  set_time_limit(120s)
+  (arguments, is_written, exit_code) = each(
+    ("--site 4 --record 6m --survey 30", true, 1),
+    ("--survey 10 --fault w slipping-clamp", true, 3),
+    ("--site 4 --record 4m --survey 10", false, 1),
+    ("--survey 10 --fault v seized-clamp", false, 1),
+  )
+  with_tool(() => {
+    write_file("curve.csv", "old")
+    visit = run_command("{arguments} --curve curve.csv")
+    expect visit.exit_code == exit_code and visit.stderr.contains("resonance") == is_written
+    expect (read_file("curve.csv") != "old") == is_written
+  })
+}
+
+test "a curve that can't be written is a fault, though a loose mass matters more" with scenarios {
+  (fault, exit_code) = each(("", 1), (" --fault w slipping-clamp", 3))
+  with_tool(() => {
+    visit = run_command("--survey 10 --curve no-such-folder/curve.csv{fault}")
+    expect visit.exit_code == exit_code
+    expect visit.stderr.ends_with("\nseismo: the curve couldn't be written\n")
+  })
+}
+
+test "a curve needs a survey" with scenarios {
+  with_tool(() => {
+    refused = run_command("--curve curve.csv")
+    expect refused.exit_code == 2 and refused.stdout == "" and refused.stderr.contains("--survey")
+  })
+}
+
 test "a wrong option unlocks nothing" with scenarios {
   with_tool(() => {
     for arguments in [
@@ -277,6 +319,7 @@ test "a wrong option unlocks nothing" with scenarios {
       "--survey 1001",
       "--survey 10.5",
       "--survey",
+      "--survey 10 --curve",
     ] {
       refused = run_command(arguments)
       expect refused.exit_code == 2 and refused.stdout == ""

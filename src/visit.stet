@@ -1,6 +1,7 @@
 // One visit to a site, from unlocking the masses to locking them again.
 import ./centering
 import ./clamps
+import ./curve { Curve }
 import ./instrument { Instrument, Masses, axes_of, in_order }
 import ./journal { Event, Journal }
 import ./routine
@@ -13,24 +14,29 @@ pub type Outcome =
   | faulty  // The masses are locked, but something went wrong before that.
   | not_locked
 
-fn report_survey(now: Size, ended: Survey) {
+// There's a curve if the journal gave a resonance.
+pub data Findings { outcome: Outcome, curve: Curve? }
+
+// Returns the curve whose resonance it gave, if any.
+fn report_survey(now: Size, ended: Survey) -> Curve? {
+  site_curve = ended.curve()
   Journal.note(now, :surveyed(ended.tally()))
-  if ended.curve() is some(found) { Journal.note(now, :resonance(found.resonance())) }
+  if site_curve is some(found) { Journal.note(now, :resonance(found.resonance())) }
   if not ended.is_complete() { Journal.note(now, :survey_incomplete) }
+  site_curve
 }
 
-// Returns false if there was a fault.
-fn work(edit station: Station, samples: Size, windows: WindowCount?) -> Bool {
+// Returns false if there was a fault, and the survey's curve.
+fn work(edit station: Station, samples: Size, windows: WindowCount?) -> (Bool, Curve?) {
   claim centering.named() == centering.given_up_on()
-  claim if result { centering.given_up_on().size == 0 }
+  claim if result.0 { centering.given_up_on().size == 0 }
 
-  if not setup.run(edit station) { return false }
+  if not setup.run(edit station) { return (false, none) }
   Journal.note(station.now, :recording)
   station.enter_service(windows.map(wanted => Survey.new(wanted)))
   is_sound = routine.record(edit station, samples)
-  ended = station.leave_service() else return is_sound
-  report_survey(station.now, ended)
-  is_sound and ended.is_complete()
+  ended = station.leave_service() else return (is_sound, none)
+  (is_sound and ended.is_complete(), report_survey(station.now, ended))
 }
 
 fn report_locks(now: Size, loose: Masses) {
@@ -50,14 +56,15 @@ fn report_locks(now: Size, loose: Masses) {
 
 // Sets the instrument up, records for `samples`, and locks it. If it's to survey the site, the
 // recording also ends once it has that many `windows`.
-pub fn run(samples: Size, windows: WindowCount? = none) -> Outcome {
+pub fn run(samples: Size, windows: WindowCount? = none) -> Findings {
   // It's declared ready to carry only if the last check found no mass loose, and the instrument
   // isn't driven again after that.
   claim before Journal.note(_, event) {
     if event is :ready_to_carry { last clamps.find_loose returned [false, false, false] }
   }
 
-  claim (result is not :not_locked) == (last clamps.find_loose returned [false, false, false])
+  claim (result.outcome is not :not_locked)
+    == (last clamps.find_loose returned [false, false, false])
   claim before Instrument.exchange(_) { not clamps.find_loose returned [false, false, false] }
 
   // The team is told what that check found, and only the journal tells them anything.
@@ -86,7 +93,7 @@ pub fn run(samples: Size, windows: WindowCount? = none) -> Outcome {
   claim never uses Station.enter_service except [work]
 
   // A visit is sound only if its setup succeeded, and no centering failed.
-  claim if result is :sound {
+  claim if result.outcome is :sound {
     setup.run returned true and centering.given_up_on().size == 0
   }
 
@@ -100,10 +107,13 @@ pub fn run(samples: Size, windows: WindowCount? = none) -> Outcome {
   claim never uses Recorder.write except [Station.tick]
 
   var station = Station.new()
-  is_sound = work(edit station, samples, windows)
+  (is_sound, site_curve) = work(edit station, samples, windows)
 
   Journal.note(station.now, :locking)
   loose = clamps.lock(edit station)
   report_locks(station.now, loose)
-  if loose.has(true) { :not_locked } else if is_sound { :sound } else { :faulty }
+  Findings {
+    outcome: if loose.has(true) { :not_locked } else if is_sound { :sound } else { :faulty },
+    curve: site_curve,
+  }
 }

@@ -17,34 +17,34 @@ with Recorder = Tape {}, Journal = Diary {}
 test "a visit records for as long as it's asked, and ends ready to carry"
     with Instrument = Site.new(Conditions {}) {
   samples = each(0, 1, 1234)
-  expect run(samples) == :sound
+  expect run(samples).outcome == :sound
   expect Journal.events().last() == :ready_to_carry
   expect Recorder.samples.count(sample => not sample.marks.out_of_service) == samples
 }
 
 test "a mass that doesn't unlock ends the visit, and the others are locked again"
     with Instrument = Site.new(Conditions { faults: [(:w, :seized_clamp)] }) {
-  expect run(1000) == :faulty
+  expect run(1000).outcome == :faulty
   expect Journal.events() == [:still_locked(:w), :locking, :ready_to_carry]
   expect Recorder.samples.all(sample => sample.marks.out_of_service)
 }
 
 test "a mass that can't be centered ends the visit"
     with Instrument = Site.new(Conditions { faults: [(:u, :jammed_motor)] }) {
-  expect run(1000) == :faulty
+  expect run(1000).outcome == :faulty
   expect Journal.events() == [:unlocked, :not_centered(:u), :locking, :ready_to_carry]
 }
 
 test "if shaking keeps undoing the moves of sound motors, the setup outlasts it" {
   shakes = List.filled_by(8, i => Shake { start: 33s + 1m * i, length: 20s, strength: 6033.0 })
   with Instrument = Site.new(Conditions { seed: 727_954, warming_degrees: 40.0, shakes }) {
-    expect run(1000) == :sound
+    expect run(1000).outcome == :sound
   }
 }
 
 test "if drift keeps undoing the moves of sound motors, the mass that's left out is named"
     with Instrument = Site.new(Conditions { seed: 42_348, warming_degrees: -86.0 }) {
-  expect run(1000) == :faulty
+  expect run(1000).outcome == :faulty
   expect Journal.events() == [:unlocked, :not_centered(:u), :locking, :ready_to_carry]
 }
 
@@ -94,7 +94,7 @@ test "a centering that fails names the jammed masses, and no sound one" (
 
   site = Site.with_builds(Conditions { seed, warming_degrees: F64(warming), shakes }, builds)
   with Instrument = Jamming { site, jammed, jams_at } {
-    outcome = run(72_000)
+    outcome = run(72_000).outcome
     verdict = Journal.entries.first_where(entry => entry.1 is :not_centered(_))
     named =
       Journal.events().filter_map(event => if event is :not_centered(axis) { axis } else { none })
@@ -143,7 +143,10 @@ test "a mass with a bad response ends the visit" {
     (Fault.weak_damping, Verdict.out_of_range),
     (Fault.soft_spring, Verdict.out_of_range),
   )
-  with Instrument = Site.new(Conditions { faults: [(:v, fault)] }) { expect run(1000) == :faulty }
+  with Instrument = Site.new(Conditions { faults: [(:v, fault)] }) {
+    expect run(1000).outcome == :faulty
+  }
+
   verdicts = Journal.events()
     .filter_map(event => if event is :tested(_, found) { found.verdict() } else { none })
   expect verdicts == [:good, verdict, :good]
@@ -152,7 +155,7 @@ test "a mass with a bad response ends the visit" {
 
 test "three dead coils are all named, and the site's own hum isn't blamed" (seed: Int) {
   faults = Axis.all.map(axis => (axis, Fault.dead_coil))
-  with Instrument = Site.new(Conditions { seed, faults }) { expect run(0) == :faulty }
+  with Instrument = Site.new(Conditions { seed, faults }) { expect run(0).outcome == :faulty }
   expect Journal.events().count(event => event is :tested(_, _)) == 3
   expect not Journal.events().has(:too_shaky)
 }
@@ -182,7 +185,7 @@ test "a test pulse that fails names the faulty mass, and no sound one" (
   }
 
   with Instrument = Site.new(Conditions { ..conditions, shakes: [jolt] }) {
-    expect run(0) == :faulty
+    expect run(0).outcome == :faulty
   }
 
   named = Journal.events().filter_map(event => {
@@ -207,7 +210,7 @@ test "shaking that the detector misses never fails a sound mass's pulse" (
   }
 
   faults: List<(Axis, Fault)> = if faulty is some(fault) { [fault] } else { [] }
-  outcome = with Instrument = Site.new(Conditions { seed, shakes, faults }) { run(0) }
+  outcome = with Instrument = Site.new(Conditions { seed, shakes, faults }) { run(0).outcome }
   named = Journal.events().filter_map(event => {
     if event is :tested(mass, found) and found.verdict() is not :good { mass } else { none }
   })
@@ -224,7 +227,7 @@ test "pulses that the ground was heard to spoil don't count toward the three" {
   var shakes = List<Shake>()
   for spoiled in 0..=4 {
     Journal.entries.clear()
-    with Instrument = Site.new(Conditions { shakes }) { expect run(0) == :sound }
+    with Instrument = Site.new(Conditions { shakes }) { expect run(0).outcome == :sound }
     pulses = Journal.entries.filter(entry => entry.1 is :centered(_))
     expect pulses.size == spoiled + 1
     shakes.push(Shake { start: 10ms * pulses[spoiled].0 + 6s, length: 2s, strength: 1000.0 })
@@ -243,7 +246,7 @@ test "shaking during the setup isn't blamed on the instrument" (seed: Int, start
   set_time_limit(120s)
   strength = each(5.0, 20.0, 300.0, 1e5)
   shakes = [Shake { start: 1s * Int(start % 80), length: 5m, strength }]
-  with Instrument = Site.new(Conditions { seed, shakes }) { expect run(0) == :sound }
+  with Instrument = Site.new(Conditions { seed, shakes }) { expect run(0).outcome == :sound }
 }
 
 // The first was stalled by a false bracket, and the second was taken for centered as it bounced.
@@ -253,12 +256,12 @@ test "two sites at which shaking once was blamed on the instrument" {
     (12_799, Shake { start: 0s, length: 5m, strength: 1e5 }),
   )
   conditions = Conditions { seed, warming_degrees: each(0.0, 6.0), shakes: [shake] }
-  with Instrument = Site.new(conditions) { expect run(0) == :sound }
+  with Instrument = Site.new(conditions) { expect run(0).outcome == :sound }
 }
 
 test "after half an hour of violent shaking, it gives up and locks" {
   shakes = [Shake { start: each(0s, 58s), length: 2h, strength: 1e5 }]
-  with Instrument = Site.new(Conditions { shakes }) { expect run(1000) == :faulty }
+  with Instrument = Site.new(Conditions { shakes }) { expect run(1000).outcome == :faulty }
   expect Journal.events().last_items(3) == [:too_shaky, :locking, :ready_to_carry]
   expect 180_000 <= Recorder.samples.size < 186_000
 }
@@ -266,7 +269,7 @@ test "after half an hour of violent shaking, it gives up and locks" {
 test "an instrument with a loose mass isn't ready to carry" {
   axis = each(Axis.all)
   faults = [(axis, each(Fault.blocked_clamp, Fault.slipping_clamp))]
-  with Instrument = Site.new(Conditions { faults }) { expect run(100) == :not_locked }
+  with Instrument = Site.new(Conditions { faults }) { expect run(100).outcome == :not_locked }
   expect Journal.events().last() == :not_locked(axis)
   expect not Journal.events().has(:ready_to_carry)
 }
@@ -284,14 +287,14 @@ test "a survey ends with the sample that completes it, or else on time"
   // The setup's marks last for 82 s here. The last 24 s of a recording have no rounds.
   needed = 8200 + 10 * 2048
   samples = needed + each(-1, 0, 1, 1000, 100_000)
-  expect (run(samples, 10) == :sound) == (samples >= needed)
+  expect (run(samples, 10).outcome == :sound) == (samples >= needed)
   expect Recorder.samples.count(sample => not sample.marks.out_of_service) == min(samples, needed)
   expect Journal.events().has(:survey_incomplete) == (samples < needed)
 }
 
 test "a survey whose recorder fails is still reported" with Instrument = Site.new(Conditions {}) {
   Recorder.room = 40_000
-  expect run(1_000_000, 30) == :faulty
+  expect run(1_000_000, 30).outcome == :faulty
   [:surveyed(tally), :resonance(_), :survey_incomplete, :locking, :ready_to_carry] =
     Journal.events().last_items(5) else panic("other events")
   expect tally.windows == model.window_starts(Recorder.samples).size
@@ -389,7 +392,7 @@ test "a sample with no motor or pulse mark is what an untouched twin recorded" (
   builds = [Build.draw(edit rng), Build.draw(edit rng), Build.draw(edit rng)]
   shakes = [Shake { start: 1s * rng.below(900), length: 1m, strength: 40.0 }]
   conditions = Conditions { seed, warming_degrees: 40.0, shakes }
-  with Instrument = Site.with_builds(conditions, builds) { expect run(90_000) == :sound }
+  with Instrument = Site.with_builds(conditions, builds) { expect run(90_000).outcome == :sound }
   expect Journal.events().any(event => event is :drifted(_))
 
   var twin = Site.with_builds(conditions, triples.map(builds, build => Build {
