@@ -343,6 +343,39 @@ test "a survey is the plain visit until its last window, which no move spoils" (
   }
 }
 
+test "a survey's curve is the plain version's, from the samples as they were recorded" {
+  set_time_limit(120s)
+  shakes = [Shake { start: 4m, length: 20s, strength: 1e5 }]
+  findings = with Instrument = Site.new(Conditions { shakes }) { run(180_000, 10) }
+  found = findings.curve else panic("no curve")
+  windows = model.window_starts(Recorder.samples)
+    .map(start => model.ratios(Recorder.samples[start..start + 2048]))
+  for k, point in found.points {
+    ratio = (windows.sum(ratios => ratios[k].ln()) / 10.0).exp()
+    scatter = (windows.sum(ratios => (ratios[k] / ratio).ln().powi(2)) / 10.0).sqrt().exp()
+    expect model.is_close(point.ratio, ratio) and model.is_close(point.scatter, scatter)
+  }
+
+  expect Journal.events().has(:resonance(found.resonance()))
+}
+
+// These are the first two draws of `Ground.new`.
+fn soil_hertz(seed: Int) -> F64 {
+  var rng = random.stream(seed, 2)
+  _ = rng.float()
+  1.0 + 3.0 * rng.float()
+}
+
+test "with 30 windows, the resonance is within 10% of the soil's at 99 of the sites 1 to 100" {
+  set_time_limit(120s)
+  seed = each(1..=100)
+  conditions = Conditions { seed, warming_degrees: 6.0 }
+  findings = with Instrument = Site.new(conditions) { run(180_000, 30) }
+  found = findings.curve else panic("no curve")
+  error = (found.resonance().hertz / soil_hertz(seed) - 1.0).abs()
+  expect error <= if seed == 63 { 0.12 } else { 0.1 }
+}
+
 type Breakdown = frozen(Frame) | flickering(Frame, Frame) | scrambled
 
 // From sample `breaks_at` on, its sensors give nonsense. It keeps every drive.
