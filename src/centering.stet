@@ -156,6 +156,13 @@ pub fn turn_motors(edit station: Station, steps: [Steps; 3]) {
   claim before Instrument.exchange(drive) { drive is :motors(_) }
   claim (old station).now <= station.now <= (old station).now + 1500
 
+  // Its samples are marked, so they bring a survey no nearer to its end.
+  claim station.survey?.wanted == (old station).survey?.wanted
+  claim station.has_surveyed_enough() == (old station).has_surveyed_enough()
+  claim before Station.tick(at_start, _) {
+    at_start.has_surveyed_enough() == (old station).has_surveyed_enough()
+  }
+
   for done in 0..max(steps[0].abs(), max(steps[1].abs(), steps[2].abs())) {
     _ = station.tick(:motors(triples.map(steps, count => step_after(done, count))))
   }
@@ -183,6 +190,9 @@ pub fn center_at_once(edit station: Station, deadline: Size) -> Outcome? {
   }
 
   claim if result is none { station.is_shaking() and station.now >= deadline }
+
+  // Out of service there's no survey to cut a forecast off, so it doesn't panic.
+  claim (old station).is_in_service or every settling.forecast returned found { found is not none }
 
   // No move follows the forecast that found them centered.
   claim if result is not none { station.listened().size >= 900 }

@@ -3,7 +3,7 @@
 import arrays
 import ./fourier { Amplitudes, frequency_count, window_samples }
 import ./instrument { samples_per_second }
-import ./station { Sample }
+import ./station { Marks, Sample }
 
 // The curve goes from 0.5 to 16 Hz, with 24 points to the octave.
 const point_count = 121
@@ -25,6 +25,7 @@ pub type LogRatios = [F64; point_count]
 
 pub fn log_ratios(window: [Sample]) -> LogRatios {
   require window.size == window_samples
+  proved require every sample in window { sample.marks == Marks {} }
 
   vertical = fourier.amplitudes(arrays.filled_by(i => F64(window[i].channels.vertical)))
   north = fourier.amplitudes(arrays.filled_by(i => F64(window[i].channels.north)))

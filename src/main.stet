@@ -130,6 +130,8 @@ claim never uses Stderr.write except [cli.read, cli.report]
 
 // Returns whether it could.
 fn save_curve(path: Path, found: Curve) -> Bool {
+  claim result == io.save returned _
+
   text = found.csv()
   {
     io.save(path, text) catch io.Error { reason: :canceled, .. } {
@@ -183,7 +185,15 @@ fn main() -> u8 {
   // Valid options give one visit, and its outcome decides the exit code.
   claim visit.run.calls.size == Int(cli.read<Options> returned _)
   claim after visit.run returned findings { finish(outcome: findings.outcome) returned result }
+  claim after save_curve returned false { finish(is_curve_lost: true) called }
   claim if result == 3 { Signals.exit_with_signal never called }
+
+  // No file is touched but for a survey's curve, and only once the masses' locking is over.
+  claim before save_curve(_, saved) {
+    last visit.run returned findings and identical(findings.curve, saved)
+  }
+
+  claim never uses files except [save_curve]
 
   options = cli.read<Options>("seismo") catch e { return cli.report(e) }
 

@@ -37,6 +37,14 @@ pub fn record(edit station: Station, samples: Size) -> Bool {
   // listening, in which the ground wasn't violent.
   claim before centering.turn_motors(at_start, _) { detector.ends_in_calm(at_start.listened()) }
 
+  // No move starts in a survey's last window, and no sample follows the one that completes it.
+  claim before centering.turn_motors(at_start, _) { not at_start.is_filling_last_window() }
+  claim before Station.tick(at_start, _) {
+    (old station).has_surveyed_enough() or not at_start.has_surveyed_enough()
+  }
+
+  claim station.survey?.wanted == (old station).survey?.wanted
+
   // The motors are judged on what was really seen.
   claim before Centering.plan(_, forecasts, now, is_shaking) {
     centering.is_latest(forecasts, now, is_shaking)
@@ -70,6 +78,7 @@ pub fn record(edit station: Station, samples: Size) -> Bool {
     invariant failed.has(true) == (centering.given_up_on().size > 0)
     invariant centering.were_named(failed)
     invariant unended() == Int(under_way is not none)
+    invariant (old station).has_surveyed_enough() or not station.has_surveyed_enough()
 
     _ = Journal.flush()
     if Recorder.flush() is not :done {

@@ -51,11 +51,18 @@ pub fn average(edit station: Station, samples: Size) -> [Window; 3]? {
   require 0 < samples <= window_samples
   claim result is none or station.listened().size == (old station).listened().size + samples
   claim result is none or station.now == (old station).now + samples
+  claim (result is none) == station.has_surveyed_enough()
+  claim (old station).now < station.now <= (old station).now + samples
+  claim station.survey?.wanted == (old station).survey?.wanted
+  claim before Station.tick(at_start, _) {
+    (old station).has_surveyed_enough() or not at_start.has_surveyed_enough()
+  }
 
   var sums = [0; 3], touched_stop = [false; 3]
   for _done in 0..samples {
     // This is why each mean lies between the stops.
     invariant every i in 0..3 { sums[i].abs() <= _done * stop_millivolts }
+    invariant _done == 0 or not station.has_surveyed_enough()
 
     for i, reading in station.listen() {
       sums[i] += reading.position
@@ -73,11 +80,18 @@ pub fn average(edit station: Station, samples: Size) -> [Window; 3]? {
 pub fn forecast(edit station: Station) -> [Forecast; 3]? {
   claim result is none or station.listened().size == (old station).listened().size + 900
   claim result is none or station.now == (old station).now + 900
+  claim (result is none) == station.has_surveyed_enough()
+  claim (old station).now < station.now <= (old station).now + 900
+  claim station.survey?.wanted == (old station).survey?.wanted
+  claim before Station.tick(at_start, _) {
+    (old station).has_surveyed_enough() or not at_start.has_surveyed_enough()
+  }
 
   for _done in 0..swing_samples {
     // This shortens the search for the proof.
     invariant station.listened().size == (old station).listened().size + _done
     invariant station.now == (old station).now + _done
+    invariant _done == 0 or not station.has_surveyed_enough()
 
     _ = station.listen()
     if station.has_surveyed_enough() { return none }

@@ -49,6 +49,7 @@ pub unique type Station {
   frames: ProofOnly<List<Frame>> = proof_only([]),
 }
   claim @drives.size == @now and @frames.size == @now
+  claim @is_in_service or @survey is none
 
   // Each mark runs to the end of its latest cause's tail, and no further.
   claim every i in 0..@now {
@@ -145,6 +146,14 @@ pub fn Station.tick(edit self, drive: Drive) -> Frame {
 
   claim before Recorder.write(sample) { sample.marks.out_of_service != old @is_in_service }
   claim @is_in_service == old @is_in_service
+
+  // A survey is given just the sample that's recorded.
+  claim @survey?.wanted == (old @survey)?.wanted
+  claim if (old @survey) is some(earlier) {
+    @survey is some(later)
+      and last Recorder.write(sample) returned _
+      and later.samples == earlier.samples + [sample]
+  }
 
   frame = Instrument.exchange(drive)
   @detector.hear(frame, is_driven: drive is not :idle)

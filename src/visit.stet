@@ -7,7 +7,7 @@ import ./journal { Event, Journal }
 import ./routine
 import ./setup
 import ./station { Recorder, Station }
-import ./survey { Survey, WindowCount }
+import ./survey { Survey, WindowCount, whole_windows }
 
 pub type Outcome =
   | sound   // The masses are locked, and nothing went wrong.
@@ -19,6 +19,15 @@ pub data Findings { outcome: Outcome, curve: Curve? }
 
 // Returns the curve whose resonance it gave, if any.
 fn report_survey(now: Size, ended: Survey) -> Curve? {
+  // There's a resonance and a curve just from ten windows on, and a fault just with too few.
+  claim (result is not none) == (whole_windows(ended.samples) >= 10)
+  claim Journal.note.calls.count(call => call.args.event is :resonance(_))
+    == Int(result is not none)
+  claim Journal.note.calls.count(call => call.args.event is :survey_incomplete)
+    == Int(whole_windows(ended.samples) < ended.wanted)
+
+  claim centering.named() == []
+
   site_curve = ended.curve()
   Journal.note(now, :surveyed(ended.tally()))
   if site_curve is some(found) { Journal.note(now, :resonance(found.resonance())) }
@@ -30,6 +39,9 @@ fn report_survey(now: Size, ended: Survey) -> Curve? {
 fn work(edit station: Station, samples: Size, windows: WindowCount?) -> (Bool, Curve?) {
   claim centering.named() == centering.given_up_on()
   claim if result.0 { centering.given_up_on().size == 0 }
+  claim if result.0 and windows is some(wanted) {
+    last Station.leave_service returned some(ended) and whole_windows(ended.samples) >= wanted
+  }
 
   if not setup.run(edit station) { return (false, none) }
   Journal.note(station.now, :recording)
@@ -96,6 +108,14 @@ pub fn run(samples: Size, windows: WindowCount? = none) -> Findings {
   claim if result.outcome is :sound {
     setup.run returned true and centering.given_up_on().size == 0
   }
+
+  // A survey passes only with all its whole windows, and only the station gives it samples.
+  claim if result.outcome is :sound and windows is some(wanted) {
+    last Station.leave_service returned some(ended) and whole_windows(ended.samples) >= wanted
+  }
+
+  claim never uses Survey.add except [Station.tick]
+  claim never uses Curve.new except [Survey.curve]
 
   // The journal names just the masses that a centering gave up on, once each time and in order.
   claim centering.named() == centering.given_up_on()
