@@ -1,7 +1,6 @@
 // A site's H/V curve: how much more the ground moves sideways than up and down, at each frequency.
 // Soft soil rings sideways, so the curve peaks at its resonance.
-import arrays
-import ./fourier { Amplitudes, frequency_count, window_samples }
+import ./fourier { frequency_count, window_samples }
 import ./instrument { samples_per_second }
 import ./station { Marks, Sample }
 
@@ -12,8 +11,8 @@ fn hertz_at(point: Int) -> F64 { 0.5 * (F64(point) / 24.0).exp2() }
 
 // Each point's weight for each of the Fourier frequencies (Konno and Ohmachi's smoothing). No point
 // falls on one of those, so x is never 0.
-const weights: [[F64; frequency_count]; point_count] = arrays.filled_by(point => {
-  arrays.filled_by(i => {
+const weights: List<List<F64>> = List.filled_by(point_count, point => {
+  List.filled_by(frequency_count, i => {
     hertz = F64((i + 1) * samples_per_second) / F64(window_samples)
     x = 40.0 * (hertz / hertz_at(point)).log10()
     (x.sin() / x).powi(4)
@@ -27,13 +26,15 @@ pub fn log_ratios(window: [Sample]) -> LogRatios {
   require window.size == window_samples
   proved require every sample in window { sample.marks == Marks {} }
 
-  vertical = fourier.amplitudes(arrays.filled_by(i => F64(window[i].channels.vertical)))
-  north = fourier.amplitudes(arrays.filled_by(i => F64(window[i].channels.north)))
-  east = fourier.amplitudes(arrays.filled_by(i => F64(window[i].channels.east)))
-  horizontal: Amplitudes =
-    arrays.filled_by(i => ((north[i] * north[i] + east[i] * east[i]) / 2.0).sqrt())
+  vertical = fourier.amplitudes(window.map(sample => F64(sample.channels.vertical)))
+  north = fourier.amplitudes(window.map(sample => F64(sample.channels.north)))
+  east = fourier.amplitudes(window.map(sample => F64(sample.channels.east)))
+  horizontal = List.filled_by(frequency_count, i => {
+    ((north[i] * north[i] + east[i] * east[i]) / 2.0).sqrt()
+  })
 
-  arrays.filled_by(point => {
+  var logs = [0.0; point_count]
+  for point in 0..point_count {
     // The two means have the same total weight, which cancels in their ratio.
     var smooth_horizontal = 0.0, smooth_vertical = 0.0
     for i, weight in weights[point] {
@@ -41,21 +42,23 @@ pub fn log_ratios(window: [Sample]) -> LogRatios {
       smooth_vertical += weight * vertical[i]
     }
 
-    (smooth_horizontal / smooth_vertical).ln()
-  })
+    logs[point] = (smooth_horizontal / smooth_vertical).ln()
+  }
+
+  logs
 }
 
 // `scatter` is the factor by which a window's ratio typically differs from `ratio`.
 pub data Point { hertz: F64, ratio: F64, scatter: F64 }
 
-pub type Curve { pub readonly points: [Point; point_count] }
+pub type Curve { pub readonly points: List<Point> } where points.size == point_count
 
 pub fn Curve.new(windows: [LogRatios]) -> Curve {
   require not windows.is_empty()
 
   count = F64(windows.size)
   Curve {
-    points: arrays.filled_by(point => {
+    points: List.filled_by(point_count, point => {
       mean = windows.sum(logs => logs[point]) / count
       variance = windows.sum(logs => (logs[point] - mean).powi(2)) / count
       Point { hertz: hertz_at(point), ratio: mean.exp(), scatter: variance.sqrt().exp() }

@@ -1,15 +1,9 @@
 // The Fourier amplitudes of one channel, over one window of a survey.
-import arrays
 import math { pi, tau }
 
 const passes = 11
 pub const window_samples = 1 << passes
 pub const frequency_count = window_samples / 2
-
-pub type Signal = [F64; window_samples]
-
-// Item i is for i + 1 cycles in a window, since the mean is left out.
-pub type Amplitudes = [F64; frequency_count]
 
 data Complex { real: F64, imaginary: F64 = 0.0 }
 
@@ -29,17 +23,22 @@ fn Complex.times(self, other: Complex) -> Complex {
 }
 
 // Fades a window in and out (Hann), so that its edges don't spread one frequency over the others.
-const taper: Signal = arrays.filled_by(i => (pi * F64(i) / F64(window_samples)).sin().powi(2))
+const taper: List<F64> =
+  List.filled_by(window_samples, i => (pi * F64(i) / F64(window_samples)).sin().powi(2))
 
 // Half a turn of the unit circle, clockwise.
-const turns: [Complex; frequency_count] = arrays.filled_by(i => {
+const turns: List<Complex> = List.filled_by(frequency_count, i => {
   angle = -tau * F64(i) / F64(window_samples)
   Complex { real: angle.cos(), imaginary: angle.sin() }
 })
 
 // Pease's fast Fourier transform, whose passes all pair the same positions. Each result is left at
 // the position that has its number's bits in reverse.
-fn transform(edit values: [Complex; window_samples]) {
+fn transform(signal: [F64]) -> [Complex; window_samples] {
+  require signal.size == window_samples
+
+  var values = [Complex { real: 0.0 }; window_samples]
+  for i, real in signal { values[i].real = real }
   for pass in 0..passes {
     earlier = copy values
     for i in 0..frequency_count {
@@ -48,15 +47,18 @@ fn transform(edit values: [Complex; window_samples]) {
       values[2 * i + 1] = a.minus(b).times(turns[(i >> pass) << pass])
     }
   }
+
+  values
 }
 
-// Subtracts the mean and tapers the signal first.
-pub fn amplitudes(signal: Signal) -> Amplitudes {
+// Subtracts the mean and tapers the signal first. Item i is for i + 1 cycles in a window.
+pub fn amplitudes(signal: [F64]) -> List<F64> {
+  require signal.size == window_samples
+  claim result.size == frequency_count
+
   mean = signal.sum() / F64(window_samples)
-  var values: [Complex; window_samples] =
-    arrays.filled_by(i => Complex { real: (signal[i] - mean) * taper[i] })
-  transform(edit values)
-  arrays.filled_by(i => {
+  values = transform(List.filled_by(window_samples, i => (signal[i] - mean) * taper[i]))
+  List.filled_by(frequency_count, i => {
     value = values[u16(i + 1).reverse_bits() >> (16 - passes)]
     value.real.hypot(value.imaginary)
   })
