@@ -114,6 +114,11 @@ pub fn run(samples: Size, windows: WindowCount? = none) -> Findings {
     last Station.leave_service returned some(ended) and whole_windows(ended.samples) >= wanted
   }
 
+  claim before routine.record(at_start, _) {
+    at_start.survey?.wanted == windows
+      and (if at_start.survey is some(begun) { begun.samples == [] })
+  }
+
   claim never uses Survey.add except [Station.tick]
   claim never uses Curve.new except [Survey.curve]
 

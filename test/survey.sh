@@ -15,8 +15,10 @@ stop_after() {
   rows=$1
   shift
   echo old > curve.csv
-  { timeout --preserve-status -k 10 -s INT 2 "$PROGRAM" --curve curve.csv "$@" || echo $? > code; } \
-    2> journal | { head -n "$rows" > /dev/null; until [ -e code ]; do sleep 0.1; done; }
+  {
+    timeout --preserve-status -k 10 -s INT 2 "$PROGRAM" --curve curve.csv "$@" && code=0 || code=$?
+    echo "$code" > code
+  } 2> journal | { head -n "$rows" > /dev/null; until [ -e code ]; do sleep 0.1; done; }
   code=$(cat code)
   rm code
 }
