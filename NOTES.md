@@ -78,3 +78,4 @@ None.
 - The curve is written even if a mass is loose, and doesn't wait for a reader of the journal or the
   rows. FILE is replaced whole or not at all, so it can't be a pipe. /dev/stdout and /dev/stderr are
   written directly, and the curve then comes before the last rows or lines.
+- If the sensors don't move at all in a window, which the simulator never gives, H/V is "unknown".
