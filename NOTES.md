@@ -17,6 +17,9 @@ None.
 9. A sound mass is never named just because the recording ended.
 10. The resonance and the curve never draw on a marked sample.
 11. A survey passes as complete only with as many whole windows as I asked for.
+12. A TIME of `--center-at` starts one centering at most, and never early.
+13. Until the earliest TIME, the rows and the journal are those of the same visit without
+    `--center-at`.
 
 ## Other rules
 - The first centering doesn't wait for calm. Only routine centering does.
@@ -24,8 +27,13 @@ None.
   the datasheet allows.
 - A switch alone doesn't confirm a lock. The mass also has to stay still while the coil pushes it.
 - The instrument's figures are those in README.md and src/instrument.stet.
-- Routine centering is due when a mass is more than 2 V from its center. It then centers every mass
-  that's more than 200 mV out, since the marks cover all three channels anyway.
+- Routine centering is due when a mass is more than 2 V from its center, or a TIME has come that
+  isn't served yet. It then centers every mass that's more than 200 mV out, since the marks cover
+  all three channels anyway.
+- A TIME is served by the setup or the routine centering that ends at or after it, even one that
+  fails. It's compared exactly, and not as the journal's whole seconds.
+- A TIME that shaking or a survey's last window holds back stays due. In shaking it gets the usual
+  "postponed" line, even if the recording then ends without serving it.
 - Each move of a routine centering waits for calm, and not only the first. A move that has begun is
   finished, which takes at most 15 s.
 - With all three masses on their stops the detector hears nothing, so one move may start to free
@@ -48,8 +56,9 @@ None.
 - A jammed mass whose motor was never tried isn't named, since it looks just like a sound one.
 - A center beyond the screw's reach counts as a fault, so that mass is named. It can happen with no
   `--fault`, after an hour or more at a `--warming` near ±40.
-- If a routine centering fails, the recording goes on, the next try is half an hour later, and the
-  exit code is 1.
+- If a routine centering fails, the recording goes on, drift starts no other for half an hour, and
+  the exit code is 1. A TIME still starts one. If that fails too, the half hour begins again, and if
+  it succeeds, the half hour runs on.
 - A routine centering is cut short however the recording ends, even if it had paused for shaking.
   One that was postponed and never began isn't. Its last move isn't judged unless a round followed.
 - When a centering is cut short, moves that began on a stop take six to name a mass, unless it has
