@@ -82,3 +82,6 @@ pub fn samples_in(length: Duration) -> Size {
 
   length.ms() / (1000 / samples_per_second)
 }
+
+// The time that a number of samples take.
+pub fn length_of(samples: Size) -> Duration { 1s / samples_per_second * samples }

@@ -13,7 +13,7 @@ pub type Event =
   | testing_again
   | too_shaky
   | recording
-  | drifted([Millivolts; 3])
+  | drifted([Millivolts; 3])  // A routine centering begins from there, for drift or on request.
   | postponed
   | cut_short
   | surveyed(Tally)

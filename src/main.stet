@@ -26,6 +26,7 @@ import ./visit { Outcome }
 // locks the seismometer again.
 data Options {
   record: Length = 30m,                     // how long to record, after the setup
+  center_at: List<Length>,                  // center the masses this long after arrival
   survey: WindowCount?,                     // find the resonance from this many windows
   curve: cli.File?,                         // save the survey's H/V curve there, as CSV
   site: Int = 1,                            // which site and instrument to simulate
@@ -36,6 +37,7 @@ data Options {
 
 Options is cli.Cli {
   record as "--record LENGTH",
+  center_at as "--center-at TIME",
   survey as "--survey WINDOWS",
   curve as "--curve FILE",
   site as "--site NUMBER",
@@ -205,7 +207,7 @@ fn main() -> u8 {
     findings = with Instrument = Site.new(options.conditions()),
         Recorder = edit output,
         Journal = edit messages {
-      visit.run(samples_in(options.record), options.survey)
+      visit.run(samples_in(options.record), options.survey, options.center_at)
     }
 
     // This comes first, since the last rows and lines may have to wait for their readers.

@@ -304,6 +304,64 @@ test "a curve needs a survey" with scenarios {
   })
 }
 
+test "a centering at the team's time takes the place of the one that drift would start"
+    with scenarios {
+  set_time_limit(120s)
+  with_tool(() => {
+    visit = run_command("--record 1h --center-at 40m")
+    expect visit.exit_code == 0
+      and visit.stderr.lines()[5..9] == [
+        "0:01:07  setup is finished, recording",
+        "0:40:07  routine centering, from U 1399 mV, V 1742 mV, W 1233 mV",
+        "0:40:28  centered: U 19 mV, V -14 mV, W -30 mV",
+        "1:01:07  locking",
+      ]
+  })
+}
+
+test "each time gets a centering, unless another serves it or it's held back" with scenarios {
+  set_time_limit(120s)
+  (arguments, lines, exit_code) = each(
+    (
+      "--site 2 --center-at 20m --center-at 5m",
+      "0:05:10  centered: U -159 mV, V 184 mV, W 23 mV\n"
+        + "0:20:01  routine centering, from U 435 mV, V 767 mV, W 374 mV",
+      0,
+    ),
+    ("--warming 0 --center-at 10m", "0:10:07  centered: U -107 mV, V 6 mV, W -112 mV", 0),
+    (
+      "--center-at 10m --center-at 605s --center-at 620s",
+      "0:10:26  centered: U -153 mV, V 36 mV, W 61 mV\n0:31:07  locking",
+      0,
+    ),
+    (
+      "--center-at 30s --center-at 1h",
+      "0:01:07  setup is finished, recording\n0:31:07  locking",
+      0,
+    ),
+    (
+      "--warming 25 --fault w jammed-motor --center-at 20m",
+      "0:23:14  FAULT: W couldn't be centered",
+      1,
+    ),
+    (
+      "--survey 30 --center-at 10m",
+      "0:14:51  survey: 30 of 30 windows, with 0 s lost to shaking, 0 s to clipping and 202 s "
+        + "to adjusting",
+      0,
+    ),
+    (
+      "--survey 30 --center-at 750s",
+      "0:01:07  setup is finished, recording\n0:12:43  survey: 30 of 30 windows",
+      0,
+    ),
+  )
+  with_tool(() => {
+    visit = run_command(arguments)
+    expect visit.exit_code == exit_code and visit.stderr.contains("\n{lines}")
+  })
+}
+
 test "a wrong option unlocks nothing" with scenarios {
   with_tool(() => {
     for arguments in [
@@ -320,6 +378,10 @@ test "a wrong option unlocks nothing" with scenarios {
       "--survey 10.5",
       "--survey",
       "--survey 10 --curve",
+      "--center-at -1s",
+      "--center-at 5m --center-at -1ms",
+      "--center-at soon",
+      "--center-at",
     ] {
       refused = run_command(arguments)
       expect refused.exit_code == 2 and refused.stdout == ""

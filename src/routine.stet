@@ -1,7 +1,8 @@
-// Records at a site, and centers the masses again when they've drifted, but only in calm.
+// Records at a site, and centers the masses again when they've drifted or at the times that the
+// team asked for, but only in calm.
 import ./centering { Centering }
 import ./detector
-import ./instrument { Instrument, samples_per_second }
+import ./instrument { Instrument, length_of, samples_per_second }
 import ./journal { Journal }
 import ./settling { Forecast }
 import ./station { Recorder, Station }
@@ -19,6 +20,11 @@ fn has_drifted(forecasts: [Forecast; 3]) -> Bool {
   forecasts.any(forecast => forecast.current.abs() > drift_limit_millivolts)
 }
 
+// Whether one of the team's times has come since the setup or the last centering ended.
+fn is_asked_for(center_at: [Duration], served_until: Size, now: Size) -> Bool {
+  center_at.any(time => length_of(served_until) < time <= length_of(now))
+}
+
 // How many centerings the journal has begun, less those that were centered, failed or cut short.
 spec fn unended() -> Int {
   Journal.note.calls.count(call => call.args.event is :drifted(_))
@@ -27,8 +33,9 @@ spec fn unended() -> Int {
 }
 
 // Records for `samples`, or until the station's survey is complete, or the recorder fails or is
-// canceled. Returns false if a centering failed.
-pub fn record(edit station: Station, samples: Size) -> Bool {
+// canceled. The times in `center_at` count from arrival, and are in any order. Returns false if a
+// centering failed.
+pub fn record(edit station: Station, samples: Size, center_at: [Duration] = []) -> Bool {
   // No move starts while the detector is active, and nothing else drives the instrument.
   claim before centering.turn_motors(at_start, _) { not at_start.is_shaking() }
   claim never uses Instrument except [centering.turn_motors, Station.listen]
@@ -71,7 +78,7 @@ pub fn record(edit station: Station, samples: Size) -> Bool {
   // Every sample of the recording is in service, if the station was.
   claim before Recorder.write(sample) { sample.marks.out_of_service != (old station).is_in_service }
 
-  var end = station.now + samples
+  var end = station.now + samples, served_until = station.now
   var under_way: Centering? = none, is_postponed = false, rest_until = 0, failed = [false; 3]
   while end - station.now >= longest_round {
     invariant centering.named() == centering.given_up_on()
@@ -88,7 +95,9 @@ pub fn record(edit station: Station, samples: Size) -> Bool {
 
     forecasts = settling.forecast(edit station) else break
     if not station.is_shaking() { is_postponed = false }
-    if under_way is none and (station.now < rest_until or not has_drifted(forecasts)) { continue }
+    is_due = (station.now >= rest_until and has_drifted(forecasts))
+      or is_asked_for(center_at, served_until, station.now)
+    if under_way is none and not is_due { continue }
 
     if station.is_shaking() {
       if not is_postponed { Journal.note(station.now, :postponed) }
@@ -114,6 +123,7 @@ pub fn record(edit station: Station, samples: Size) -> Bool {
       }
       :finish(outcome) => {
         under_way = none
+        served_until = station.now
         centering.report(station.now, outcome)
         if outcome is :stuck(masses) {
           failed = triples.map([0, 1, 2], i => failed[i] or masses[i])

@@ -36,7 +36,12 @@ fn report_survey(now: Size, ended: Survey) -> Curve? {
 }
 
 // Returns false if there was a fault, and the survey's curve.
-fn work(edit station: Station, samples: Size, windows: WindowCount?) -> (Bool, Curve?) {
+fn work(
+  edit station: Station,
+  samples: Size,
+  windows: WindowCount?,
+  center_at: [Duration],
+) -> (Bool, Curve?) {
   claim centering.named() == centering.given_up_on()
   claim if result.0 { centering.given_up_on().size == 0 }
   claim if result.0 and windows is some(wanted) {
@@ -46,7 +51,7 @@ fn work(edit station: Station, samples: Size, windows: WindowCount?) -> (Bool, C
   if not setup.run(edit station) { return (false, none) }
   Journal.note(station.now, :recording)
   station.enter_service(windows.map(wanted => Survey.new(wanted)))
-  is_sound = routine.record(edit station, samples)
+  is_sound = routine.record(edit station, samples, center_at)
   ended = station.leave_service() else return (is_sound, none)
   (is_sound and ended.is_complete(), report_survey(station.now, ended))
 }
@@ -67,8 +72,9 @@ fn report_locks(now: Size, loose: Masses) {
 }
 
 // Sets the instrument up, records for `samples`, and locks it. If it's to survey the site, the
-// recording also ends once it has that many `windows`.
-pub fn run(samples: Size, windows: WindowCount? = none) -> Findings {
+// recording also ends once it has that many `windows`. The team wants a routine centering at each
+// time in `center_at`.
+pub fn run(samples: Size, windows: WindowCount? = none, center_at: [Duration] = []) -> Findings {
   // It's declared ready to carry only if the last check found no mass loose, and the instrument
   // isn't driven again after that.
   claim before Journal.note(_, event) {
@@ -132,7 +138,7 @@ pub fn run(samples: Size, windows: WindowCount? = none) -> Findings {
   claim never uses Recorder.write except [Station.tick]
 
   var station = Station.new()
-  (is_sound, site_curve) = work(edit station, samples, windows)
+  (is_sound, site_curve) = work(edit station, samples, windows, center_at)
 
   Journal.note(station.now, :locking)
   loose = clamps.lock(edit station)
