@@ -30,10 +30,10 @@ fn drifting(shakes: List<Shake> = [], faults: List<(Axis, Fault)> = []) -> Watch
   Watched { site: Site.with_builds(conditions, builds) }
 }
 
-fn record_for(length: Duration) -> Bool {
+fn record_for(length: Duration, center_at: [Duration] = []) -> Bool {
   var station = Station.new()
   _ = clamps.unlock(edit station)
-  record(edit station, instrument.samples_in(length))
+  record(edit station, instrument.samples_in(length), center_at)
 }
 
 test "a mass that drifts is centered again" with Instrument = drifting() {
@@ -221,7 +221,12 @@ test "whenever the recording ends, a centering has one ending, and no sound mass
 
 // Records for a survey that already has `head_start` unmarked samples, once `rest` has passed since
 // unlocking. Returns whether it's complete, with no centering failed.
-fn survey_for(wanted: WindowCount, head_start: Size, rest: Size = 0) -> Bool {
+fn survey_for(
+  wanted: WindowCount,
+  head_start: Size,
+  rest: Size = 0,
+  center_at: [Duration] = [],
+) -> Bool {
   var begun = Survey.new(wanted), station = Station.new()
   for number in 0..head_start {
     channels = Channels { vertical: number % 3, north: number % 5, east: number % 7 }
@@ -231,7 +236,7 @@ fn survey_for(wanted: WindowCount, head_start: Size, rest: Size = 0) -> Bool {
   _ = clamps.unlock(edit station)
   station.hold(:idle, rest)
   station.enter_service(begun)
-  record(edit station, instrument.samples_in(30m)) and station.has_surveyed_enough()
+  record(edit station, instrument.samples_in(30m), center_at) and station.has_surveyed_enough()
 }
 
 test "a move is held back from the first sample of a survey's last window, and no sooner" {
@@ -294,4 +299,95 @@ test "once the last window is spoiled, centering goes on as usual"
   expect survey_for(10, head_start: 9 * 2048, rest: 11_000)
   expect Journal.events()[..] is [:postponed, :drifted(_), :centered(_)]
   expect Recorder.samples[Instrument.starts[0] - 1].marks == Marks { clipped: true }
+}
+
+// The masses are centered, and stay so. The recording begins at 3.01 s, so its checks end at
+// 12.01 s, 21.01 s and so on.
+fn steady(shakes: List<Shake> = []) -> Watched {
+  Watched { site: Site.with_builds(Conditions { shakes }, [typical; 3]) }
+}
+
+// The number of the sample that followed each "routine centering" line.
+fn beginnings() -> List<Size> {
+  Journal.entries.filter(entry => entry.1 is :drifted(_)).map(entry => entry.0)
+}
+
+test "a time is served by the first check that ends at or after it, outside the last 24 s"
+    with Instrument = steady() {
+  (center_at, expected): (List<Duration>, List<Size>) = each(
+    ([0s, 3010ms], []),
+    ([3010ms + 1us], [1201]),
+    ([12_010ms], [1201]),
+    ([12_010ms + 1us], [2101]),
+    ([40s, 13s, 21s, 13s], [2101, 4801]),
+    // The last round begins at 39.01 s.
+    ([48_010ms], [4801]),
+    ([48_010ms + 1us, 1h, Duration.from_ms(Int.max_value())], []),
+  )
+  expect record_for(60s, center_at)
+  expect beginnings() == expected and Journal.entries.size == 2 * expected.size
+}
+
+test "masses that are centered already get both lines at once, and the rows don't change" {
+  var plain = Tape {}
+  with Instrument = steady(), Recorder = edit plain { expect record_for(4m) }
+  with Instrument = steady() { expect record_for(4m, [3m]) }
+  expect Journal.entries[..] is [(18_301, :drifted(_)), (18_301, :centered(_))]
+  expect Recorder.samples == plain.samples
+}
+
+test "a centering serves every time up to its end, whether it succeeds or fails" {
+  faults: List<(Axis, Fault)> = if each(false, true) { [(:u, :jammed_motor)] } else { [] }
+  with Instrument = drifting(faults: faults) { _ = record_for(15m) }
+  [(began, _), (ended, _)] = Journal.entries[..] else panic("other events")
+  Journal.entries.clear()
+
+  late = each(0s, 1us)
+  center_at = [10ms * began + 1s, 10ms * ended + late]
+  with Instrument = drifting(faults: faults) { _ = record_for(15m, center_at) }
+  expect beginnings()[0] == began
+  if late == 0s { expect beginnings().size == 1 } else { expect beginnings()[1..] == [ended + 900] }
+}
+
+test "a time waits for calm, and one centering serves all that came meanwhile"
+    with Instrument = drifting([Shake { start: 2m, length: 2m, strength: 30.0 }]) {
+  expect record_for(6m, [150s, 200s])
+  expect Journal.events()[..] is [:postponed, :drifted(_), :centered(_)]
+  expect 25_000 < Instrument.starts[0] < 26_500
+}
+
+test "a time that's postponed until the recording ends is no fault"
+    with Instrument = steady([Shake { start: 2m, length: 1h, strength: 30.0 }]) {
+  expect record_for(4m, [150s])
+  expect Journal.events() == [:postponed]
+}
+
+test "a time starts a centering in the half hour after a failure, and that can begin it again"
+    with Instrument = drifting(faults: [(:u, :jammed_motor)]) {
+  expect not record_for(56m, [20m])
+  expect Journal.events().count(event => event is :not_centered(:u)) == 3
+  [_, asked, for_drift] = beginnings()[..] else panic("other events")
+  expect 120_000 <= asked < 120_900
+  expect 180_000 <= for_drift - Journal.entries[3].0 < 181_000
+}
+
+test "drift still starts a centering after the team's" with Instrument = drifting() {
+  expect record_for(15m, [2m])
+  [:drifted(asked), :centered(_), :drifted(later), :centered(_)] =
+    Journal.events()[..] else panic("other events")
+  expect asked[0] < 1000 and 2000 < later[0] < 2050
+}
+
+// The first check ends at 122.01 s, and the last window would be complete at 133.49 s.
+test "a survey's last window holds a time back, unless it's spoiled" {
+  with Instrument = steady() {
+    expect survey_for(10, head_start: 9 * 2048, rest: 11_000, center_at: [2m])
+  }
+
+  expect Journal.events().is_empty()
+  with Instrument = steady([Shake { start: 125s, length: 1s, strength: 1e5 }]) {
+    expect survey_for(10, head_start: 9 * 2048, rest: 11_000, center_at: [2m])
+  }
+
+  expect Journal.events()[..] is [:postponed, :drifted(_), :centered(_)]
 }

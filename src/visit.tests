@@ -376,6 +376,63 @@ test "with 30 windows, the resonance is within 10% of the soil's at 99 of the si
   expect error <= if seed == 63 { 0.12 } else { 0.1 }
 }
 
+test "a time in the test pulse is in the setup, and adds no centering"
+    with Instrument = Site.new(Conditions { warming_degrees: 6.0 }) {
+  expect run(6000, center_at: [62s]).outcome == :sound
+  expect Journal.entries[1].0 < 6200
+  expect Journal.events().last_items(3) == [:recording, :locking, :ready_to_carry]
+}
+
+// The motors jam at 3 minutes. A time may come when a mass is barely off center, so that its motor
+// is judged on very short moves.
+test "nothing changes before the earliest time, and none starts a centering early or twice" (
+  seed: Int,
+  warming: Warming,
+  jammed: Masses,
+) {
+  set_time_limit(120s)
+  var rng = random.new(seed), plain = Tape {}, plain_journal = Diary {}
+  shakes = List.filled_by(rng.below(4), _ => Shake {
+    start: 1s * rng.between(100, 900),
+    length: 1s * rng.between(1, 150),
+    strength: F64(10).powi(rng.between(1, 5)),
+  })
+
+  center_at = List.filled_by(rng.between(1, 6), _ => 1ms * rng.below(1_000_000))
+  windows: WindowCount? = if rng.chance(0.3) { rng.between(10, 30) } else { none }
+  site = Site.new(Conditions { seed, warming_degrees: F64(warming), shakes })
+  with Instrument = Jamming { site, jammed, jams_at: 18_000 },
+      Recorder = edit plain,
+      Journal = edit plain_journal {
+    _ = run(90_000, windows)
+  }
+
+  with Instrument = Jamming { site, jammed, jams_at: 18_000 } {
+    _ = run(90_000, windows, center_at)
+  }
+
+  earliest = center_at.min() else panic("no times")
+  expect Recorder.samples.filter(sample => 10ms * sample.number < earliest)
+    == plain.samples.filter(sample => 10ms * sample.number < earliest)
+  expect Journal.entries.filter(entry => 10ms * entry.0 < earliest)
+    == plain_journal.entries.filter(entry => 10ms * entry.0 < earliest)
+
+  var unserved = copy center_at
+  for (now, event) in Journal.entries {
+    match event {
+      :drifted(from) => {
+        expect from.any(position => position.abs() > 2000)
+          or unserved.any(time => time <= 10ms * now)
+        expect not Recorder.samples[now - 1].marks.shaking
+      }
+      :recording | :centered(_) | :not_centered(_) => unserved.retain(time => time > 10ms * now)
+      else => {}
+    }
+  }
+
+  expect Journal.events().all(event => event is not :not_centered(axis) or jammed[Int(axis)])
+}
+
 type Breakdown = frozen(Frame) | flickering(Frame, Frame) | scrambled
 
 // From sample `breaks_at` on, its sensors give nonsense. It keeps every drive.
