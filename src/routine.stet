@@ -22,6 +22,8 @@ fn has_drifted(forecasts: [Forecast; 3]) -> Bool {
 
 // Whether one of the team's times has come since the setup or the last centering ended.
 fn is_asked_for(center_at: [Duration], served_until: Size, now: Size) -> Bool {
+  claim result == any time in center_at { served_until * 10_000 < time.micros() <= now * 10_000 }
+
   center_at.any(time => length_of(served_until) < time <= length_of(now))
 }
 
@@ -30,6 +32,28 @@ spec fn unended() -> Int {
   Journal.note.calls.count(call => call.args.event is :drifted(_))
     - Journal.note.calls.count(call => call.args.event is :centered(_) | :cut_short)
     - Centering.plan.calls.count(call => call.result is some(:finish(:stuck(_))))
+}
+
+spec fn is_end_of_check(now: Int) -> Bool {
+  last settling.forecast(watched) returned _ and now == watched.now
+}
+
+// A time has come by `now` that's after the recording's `start`, and after the end of every
+// centering so far. A sample is 10,000 µs.
+spec fn is_time_waiting(center_at: [Duration], start: Int, now: Int) -> Bool {
+  any time in center_at {
+    start * 10_000 < time.micros() <= now * 10_000
+      and every centering.report(ended, _) returned _ { ended * 10_000 < time.micros() }
+  }
+}
+
+// The latest check found a mass more than 2 V out, and no centering has failed for half an hour.
+spec fn is_drift_due(now: Int) -> Bool {
+  last settling.forecast returned some(found)
+    and (any i in 0..3 { found[i].current.abs() > 2000 })
+    and every centering.report(ended, outcome) returned _ {
+      outcome is :centered(_) or now >= ended + 30 * 60 * 100
+    }
 }
 
 // Records for `samples`, or until the station's survey is complete, or the recorder fails or is
@@ -69,6 +93,26 @@ pub fn record(edit station: Station, samples: Size, center_at: [Duration] = []) 
       and (if event is :centered(_) | :cut_short { unended() == 1 })
   }
 
+  // Only drift or a waiting time begins a centering, so no time begins one early or begins two.
+  // Without one, no motor runs and nothing is said to be postponed.
+  claim before Journal.note(now, event) {
+    if event is :drifted(_) or (event is :postponed and unended() == 0) {
+      is_end_of_check(now)
+        and (is_drift_due(now) or is_time_waiting(center_at, (old station).now, now))
+    }
+  }
+
+  claim before centering.report(now, _) { is_end_of_check(now) or Centering.cut_short called }
+  claim before centering.turn_motors(_, _) { unended() == 1 }
+
+  // It goes on to another check with a time waiting only if that's being served or is held back.
+  claim before settling.forecast(at_start) {
+    not is_time_waiting(center_at, (old station).now, at_start.now)
+      or unended() == 1
+      or at_start.is_shaking()
+      or at_start.is_filling_last_window()
+  }
+
   // It records for just as long as it's asked, unless samples are being lost, it's told to stop or
   // its survey has enough.
   claim (last Recorder.flush returned answer and answer is not :done)
@@ -86,6 +130,18 @@ pub fn record(edit station: Station, samples: Size, center_at: [Duration] = []) 
     invariant centering.were_named(failed)
     invariant unended() == Int(under_way is not none)
     invariant (old station).has_surveyed_enough() or not station.has_surveyed_enough()
+    invariant (old station).now <= served_until <= station.now
+    invariant every centering.report(ended, outcome) returned _ {
+      ended <= served_until
+        and (outcome is :centered(_) or ended + rest_after_failure <= rest_until)
+    }
+
+    invariant served_until == (old station).now
+      or any centering.report(ended, _) returned _ { ended == served_until }
+    invariant not is_asked_for(center_at, served_until, station.now)
+      or under_way is not none
+      or station.is_shaking()
+      or station.is_filling_last_window()
 
     _ = Journal.flush()
     if Recorder.flush() is not :done {

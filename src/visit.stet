@@ -106,6 +106,7 @@ pub fn run(samples: Size, windows: WindowCount? = none, center_at: [Duration] = 
   // A good setup is followed by the whole recording, and nothing else is in service.
   claim routine.record.calls.size == Int(setup.run returned true)
   claim before routine.record(at_start, asked) { at_start.is_in_service and asked == samples }
+  claim before routine.record(_, _, times) { times == center_at }
   claim before setup.run(at_start) { not at_start.is_in_service }
   claim before clamps.lock(at_start) { not at_start.is_in_service }
   claim never uses Station.enter_service except [work]
