@@ -79,3 +79,66 @@ a team.
   which ends at 0:31:07, `--center-at 1850s` adds no line. `--center-at 1849s` begins a centering at
   0:30:49 that's then cut short. That's 18 s from the end, since the ticket's "last 24 s" only hold
   back a check that starts in them.
+
+## 2027-01-09, a second review, at 03fdcfc
+The code is the same as above, so those three bugs still stand.
+
+### What I tried
+I looked at the test pulse, the detector's background, the survey's figures and terminals.
+- About 65,000 setups with coil and spring faults, in calm, in steady noise and with a short jolt
+  during a pulse. Bug 4 came from those. In calm, every verdict was right.
+- 39,000 jolts aimed at getting a nearly passable soft spring through its test. None passed.
+- About 3,000 recordings of hours with a lasting noise, which led to bug 5, and 4,000 visits with
+  trains and drawn jammed motors, in which no sound mass was named.
+- 20,000 setups with two or three jammed motors, looking for one that's off center and isn't named.
+  The one candidate had drifted to its center.
+- 2,000 surveys with shaking and any warming. The windows and losses always matched the rows.
+- A real terminal (Ctrl-C, Ctrl-\, Ctrl-S and a hang-up), a socket, a non-blocking pipe, `nohup`, a
+  limit on file size, and stopping and continuing. These did what README.md says.
+
+### Bugs
+**4. A jolt during the test pulse gets a sound mass reported as faulty.** One second of shaking
+does it, at the default warming.
+
+    tmp/seismo --site 63 --fault u dead-coil --shake 97s 1s 40 > /dev/null
+
+    0:01:46  FAULT: U gave no clear response to the test pulse
+    0:01:46  V responds well: period 4.72 s, damping 0.748, push 2047 mV
+    0:01:46  FAULT: W gave no clear response to the test pulse
+
+Only U should be named (NOTES.md, rule 6). W has no fault, and without the jolt it "responds well".
+Its line is word for word that of the dead coil, and nothing mentions shaking. I saw this in 35 of
+about 52,000 visits with a jolt in the last pulse, with each of the three faults that a pulse finds,
+as in `--site 215 --fault u weak-damping --shake 98400ms 200ms 171`, which blames V too.
+
+With a jolt in each pulse, it happens to an instrument with no fault at all:
+
+    tmp/seismo --site 63 --shake 59s 1s 40 --shake 78s 1s 40 --shake 97s 1s 40 > /dev/null
+
+    0:01:46  FAULT: W gave no clear response to the test pulse
+
+No mass should be named: "Shaking alone never gets a mass named" (NOTES.md). If the setup fails,
+the journal should blame the ground. It exits with 1, and the team is told that W is broken.
+
+**5. With a mass on its stop, a mild lasting noise prevents centering for good.**
+
+    tmp/seismo --site 24 --warming 40 --fault v jammed-motor --record 8h --shake 1h 24h 5 > /dev/null
+
+    1:14:26  routine centering is postponed while the ground shakes
+    8:01:36  locking
+
+NOTES.md says that "a lasting noise becomes the background over tens of minutes, so that a factory
+doesn't prevent centering for good". This noise isn't too strong for that: without the fault, `S`
+clears at 1:12:43 and a centering follows. With the fault, every row has `S` for seven hours, and
+the sound U and W are never centered again, as they are with no noise. The harm is small here, since
+V's stop marks those rows `C` anyway. A sound instrument can lose good rows, though only with a
+noise that's nearly too strong: `--site 9 --record 24h --shake 2m 25h 10` clears `S` at 2:04:36, but
+with `--warming 25` a mass reaches its stop first, and `S` lasts until 11:18:36.
+
+### For the owner to decide
+- **A recording with no usable row can look perfect.** `--site 3 --shake 2m 24h 10` marks every row
+  of the recording, yet exits with 0, and the journal never mentions shaking. Should it say how much
+  was marked, as a survey does?
+- **Other signals leave the masses loose, with no line.** SIGUSR1, SIGALRM and SIGXCPU each end the
+  command in the middle of the recording. README.md warns only of `kill -9` and a second Ctrl-C,
+  and rule 4 says "whatever goes wrong".
