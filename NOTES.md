@@ -20,6 +20,7 @@ None.
 12. A TIME of `--center-at` starts one centering at most, and never early.
 13. Until the earliest TIME, the rows and the journal are those of the same visit without
     `--center-at`.
+14. Saving the curve never replaces the file that the command is writing its rows or journal to.
 
 ## Other rules
 - The first centering doesn't wait for calm. Only routine centering does.
@@ -87,4 +88,8 @@ None.
 - The curve is written even if a mass is loose, and doesn't wait for a reader of the journal or the
   rows. FILE is replaced whole or not at all, so it can't be a pipe. /dev/stdout and /dev/stderr are
   written directly, and the curve then comes before the last rows or lines.
+- Only those two names are let off. Any other name for a stream that goes to an ordinary file, such
+  as /dev/fd/1, is refused like the file's own.
+- FILE is looked at again just before it's saved. If it has become the rows' or the journal's file,
+  or that can't be told, it's left alone, and the curve "couldn't be written".
 - If the sensors don't move at all in a window, which the simulator never gives, H/V is "unknown".

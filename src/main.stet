@@ -130,9 +130,37 @@ claim before visit.run(_, _) inside sockets.until_signal { true }
 claim never uses Stdout.write except [io.write_stdout, cli.read, cli.report]
 claim never uses Stderr.write except [cli.read, cli.report]
 
+// Whether `path` leads to the ordinary file that the rows or the journal are going to. The streams'
+// own names don't count, since a save adds to those.
+fn would_replace_output(path: Path) -> Bool uses files.read {
+  if path.display() is "/dev/stdout" | "/dev/stderr" { return false }
+  found = io.stat(path) else return false
+  found.kind is :file
+    and (io.is_same_file(path, "/dev/stdout") or io.is_same_file(path, "/dev/stderr"))
+}
+
+// A file that can't be looked at isn't a wrong option. That's left for `save_curve` to report.
+fn read_options() -> Options {
+  claim succeeds == (cli.read<Options> returned _ and not would_replace_output returned true)
+  claim if succeeds and result.curve is some(file) { would_replace_output(file.path()) called }
+
+  options = cli.read<Options>("seismo")
+  if options.curve is some(file) and (would_replace_output(file.path()) catch _ { false }) {
+    fail cli.invalid("seismo", "--curve would replace the file that the rows or the journal go to")
+  }
+
+  options
+}
+
 // Returns whether it could.
 fn save_curve(path: Path, found: Curve) -> Bool {
   claim result == io.save returned _
+  claim before io.save(saved, _) {
+    last would_replace_output(checked) returned false and identical(checked, saved)
+  }
+
+  // The files may have been renamed or linked since the options were read.
+  if would_replace_output(path) catch _ { true } { return false }
 
   text = found.csv()
   {
@@ -185,19 +213,19 @@ fn finish(
 
 fn main() -> u8 {
   // Valid options give one visit, and its outcome decides the exit code.
-  claim visit.run.calls.size == Int(cli.read<Options> returned _)
+  claim visit.run.calls.size == Int(read_options returned _)
   claim after visit.run returned findings { finish(outcome: findings.outcome) returned result }
   claim after save_curve returned false { finish(is_curve_lost: true) called }
   claim if result == 3 { Signals.exit_with_signal never called }
 
-  // No file is touched but for a survey's curve, and only once the masses' locking is over.
+  // No file is changed but for a survey's curve, and only once the masses' locking is over.
   claim before save_curve(_, saved) {
     last visit.run returned findings and identical(findings.curve, saved)
   }
 
-  claim never uses files except [save_curve]
+  claim never uses files except [save_curve, would_replace_output]
 
-  options = cli.read<Options>("seismo") catch e { return cli.report(e) }
+  options = read_options() catch e { return cli.report(e) }
 
   // A signal cancels the visit's waits. Rows that are half written then get 2 s, locking takes
   // milliseconds, the curve gets 1.5 s and the last lines 5 s. The 9 s have to outlast those, or a
