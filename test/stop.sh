@@ -38,3 +38,9 @@ done
 { timeout --preserve-status -s TERM 1 "$PROGRAM" 2> journal || echo $? > code; } | sleep 8
 grep -q 'ready to carry$' journal
 test "$(cat code)" = 143
+
+# A limit on CPU time stops it too.
+code=0
+(ulimit -S -t 1; exec "$PROGRAM" --record 400h > /dev/null 2> journal) || code=$?
+grep -q 'ready to carry$' journal
+test "$code" = 152
