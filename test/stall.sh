@@ -37,7 +37,7 @@ expect_code() {
 # with 3, and a sound one ends by the signal.
 stalls="pager full_pager full_journal full_rows two_pagers"
 for stall in $stalls; do
-  for signal in HUP INT QUIT TERM; do
+  for signal in HUP INT QUIT TERM XCPU; do
     $stall "$stall-$signal-loose" $signal --fault w slipping-clamp &
     $stall "$stall-$signal-sound" $signal &
   done
@@ -45,7 +45,7 @@ done
 wait
 
 for stall in $stalls; do
-  for pair in HUP:129 INT:130 QUIT:131 TERM:143; do
+  for pair in HUP:129 INT:130 QUIT:131 TERM:143 XCPU:152; do
     expect_code "$stall-${pair%:*}-loose" 3
     expect_code "$stall-${pair%:*}-sound" "${pair#*:}"
   done

@@ -22,7 +22,7 @@ stop() {
 
 # Each signal that asks a command to stop ends it by that signal, unless a mass is loose.
 ulimit -c 0
-for pair in HUP:129 INT:130 QUIT:131 TERM:143; do
+for pair in HUP:129 INT:130 QUIT:131 TERM:143 XCPU:152; do
   stop "${pair%:*}"
   grep -q 'ready to carry$' journal
   grep -q 'the output is incomplete$' journal
@@ -44,3 +44,33 @@ code=0
 (ulimit -S -t 1; exec "$PROGRAM" --record 400h > /dev/null 2> journal) || code=$?
 grep -q 'ready to carry$' journal
 test "$code" = 152
+
+# Starts a visit, and sends it the signals $1 ten times as its rows are read, and then any in $2.
+disturb() {
+  "$PROGRAM" --survey 30 --curve curve > pipe 2> journal &
+  {
+    for _ in $(seq 10); do
+      dd bs=50000 count=1 2> /dev/null
+      for signal in $1; do kill -s "$signal" $!; done
+    done
+    for signal in $2; do kill -s "$signal" $!; done
+    cat
+  } < pipe > rows
+  code=0
+  wait $! || code=$?
+}
+
+# A signal that's ignored changes nothing at all.
+mkfifo pipe
+"$PROGRAM" --survey 30 --curve plain-curve > plain-rows 2> plain-journal
+for ignored in USR1 USR2 ALRM; do
+  disturb $ignored ""
+  test "$code" = 0
+  for file in rows journal curve; do cmp plain-$file $file; done
+  rm curve
+done
+
+# Nor do they hide a request to stop, or get in the way of the locking.
+disturb "USR1 USR2 ALRM" "STOP TERM USR1 USR2 ALRM CONT"
+grep -q 'ready to carry$' journal
+test "$code" = 143
