@@ -7,7 +7,8 @@ None.
 1. Routine centering never starts while the shaking detector is active.
 2. Every sample that a motor or a test pulse affected is flagged, on all three channels.
 3. I'm told that the instrument is ready to carry only after all three masses are confirmed locked.
-4. Whatever goes wrong at a site, the command tries to lock the masses before it ends.
+4. Whatever goes wrong at a site, the command tries to lock the masses before it ends. Only the
+   signals that README.md warns of can prevent that.
 5. A sample with no marks is the ground's motion, from an instrument that was centered and passed
    its test pulse.
 6. A sound mass is never blamed for another mass's fault.
@@ -75,9 +76,9 @@ None.
 - A clamp that isn't confirmed is opened and closed again, for six tries in all.
 - If the output can't be written, as on a full disk or a closed pipe, the recording stops, the
   masses are locked and the exit code is 1. A journal that's lost to a full disk changes nothing.
-- Ctrl-C, SIGTERM, SIGHUP and SIGQUIT stop the recording and the output, and the masses are locked.
-  A setup that's under way is finished first. The command ends within 10 s of real time, whether or
-  not anything is reading the journal or the rows.
+- Ctrl-C, SIGTERM, SIGHUP, SIGQUIT and SIGXCPU stop the recording and the output, and the masses are
+  locked. A setup that's under way is finished first. The command ends within 10 s of real time,
+  whether or not anything is reading the journal or the rows.
 - A survey's last window is filling from its first sample on. So a move may still start just as the
   window before it is completed.
 - While it's filling, no routine centering begins. One that had paused for shaking can still be

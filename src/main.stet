@@ -124,9 +124,11 @@ claim never uses Messages.add except [visit.run, finish]
 claim never uses Log except [Messages.add, cli.report]
 claim never uses Net except [Messages.add, Messages.send]
 
-// Neither a signal nor a closed pipe can end the command in the middle of a visit, and no row or
-// line can hold one up for good. A plain print would block past a signal, and die at a closed pipe.
+// A visit runs with signals caught, a closed pipe can't end the command in the middle of one, and
+// no row or line can hold one up for good. A plain print would block past a signal, and die at a
+// closed pipe.
 claim before visit.run(_, _) inside sockets.until_signal { true }
+claim before visit.run(_, _) inside sockets.receive_signals { true }
 claim never uses Stdout.write except [io.write_stdout, cli.read, cli.report]
 claim never uses Stderr.write except [cli.read, cli.report]
 
@@ -211,7 +213,8 @@ fn finish(
   }
 }
 
-fn main() -> u8 {
+// Does all that the command line asks, and returns the exit code.
+fn run() -> u8 {
   // Valid options give one visit, and its outcome decides the exit code.
   claim visit.run.calls.size == Int(read_options returned _)
   claim after visit.run returned findings { finish(outcome: findings.outcome) returned result }
@@ -230,7 +233,7 @@ fn main() -> u8 {
   // A signal cancels the visit's waits. Rows that are half written then get 2 s, locking takes
   // milliseconds, the curve gets 1.5 s and the last lines 5 s. The 9 s have to outlast those, or a
   // 3 would be lost.
-  (exit_code, received) = sockets.until_signal([:int, :term, :hup, :quit], 9s, () => {
+  (exit_code, received) = sockets.until_signal([:int, :term, :hup, :quit, :xcpu], 9s, () => {
     var output = Output { buffer: copy rows.header.bytes }, messages = Messages.new()
     findings = with Instrument = Site.new(options.conditions()),
         Recorder = edit output,
@@ -248,4 +251,12 @@ fn main() -> u8 {
   // A shell expects the command to end by the signal, but a loose mass matters more.
   if received is some(signal) and exit_code != 3 { Signals.exit_with_signal(signal) }
   exit_code
+}
+
+fn main() -> u8 {
+  claim before tasks.Exit.quit(exit_code) { not visit.run called or last run returned exit_code }
+
+  // These signals are ignored, since their queue is never read. It quits while they still are, or
+  // one that came in the last moment would take the place of the exit code.
+  sockets.receive_signals([:usr1, :usr2, :alrm], _ => tasks.quit(run()))
 }

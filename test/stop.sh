@@ -74,3 +74,16 @@ done
 disturb "USR1 USR2 ALRM" "STOP TERM USR1 USR2 ALRM CONT"
 grep -q 'ready to carry$' journal
 test "$code" = 143
+
+# However many come, up to the last moment, they don't hide a loose mass.
+"$PROGRAM" --fault v slipping-clamp > pipe 2> journal &
+visit=$!
+{
+  read -r _
+  while kill -s USR1 $visit 2> /dev/null; do :; done &
+  cat
+} < pipe > /dev/null
+code=0
+wait $visit || code=$?
+wait
+test "$code" = 3
