@@ -121,6 +121,34 @@ test "a soft spring doesn't get the masses that passed their pulse blamed" with 
   })
 }
 
+test "a jolt in a test pulse doesn't get a sound mass reported as faulty" with scenarios {
+  (arguments, lines) = each(
+    (
+      "--site 63 --fault u dead-coil --shake 97s 1s 40",
+      "0:01:46  FAULT: U gave no clear response to the test pulse\n"
+        + "0:01:46  V responds well: period 4.78 s, damping 0.717, push 2001 mV\n"
+        + "0:01:46  W responds well: period 4.78 s, damping 0.669, push 2003 mV\n"
+        + "0:01:46  locking",
+    ),
+    (
+      "--site 215 --fault u weak-damping --shake 98400ms 200ms 171",
+      "0:01:48  FAULT: U's response is out of range: period 4.88 s, damping 0.410, push 1997 mV\n"
+        + "0:01:48  V responds well: period 4.93 s, damping 0.681, push 2001 mV\n"
+        + "0:01:48  W responds well",
+    ),
+    (
+      "--site 63 --shake 59s 1s 40 --shake 78s 1s 40 --shake 97s 1s 40",
+      "0:01:46  V responds well: period 4.72 s, damping 0.748, push 2047 mV\n"
+        + "0:01:46  FAULT: the ground shook too much to finish the setup",
+    ),
+  )
+  with_tool(() => {
+    visit = run_command(arguments)
+    expect visit.exit_code == 1 and visit.stderr.contains(lines)
+    expect visit.stderr.count("FAULT") == 1
+  })
+}
+
 // The options for `count` spells of shaking, a minute apart.
 fn trains(start: Duration, length: Duration, strength: Int, count: Int) -> Text {
   List.filled_by(count, i => "--shake {start + 1m * i} {length} {strength}").join(" ")
