@@ -132,6 +132,11 @@ pub fn run(samples: Size, windows: WindowCount? = none, center_at: [Duration] = 
   // The journal names just the masses that a centering gave up on, once each time and in order.
   claim centering.named() == centering.given_up_on()
 
+  // No mass is reported as faulty from a pulse that left 5,000 counts of its motion unexplained.
+  claim before Journal.note(_, event) {
+    if event is :tested(_, found) and found.noise >= 5000.0 { found.verdict() is :good }
+  }
+
   // One station sees every drive, so its marks leave none out.
   claim Station.new.calls.size == 1
   claim never uses Instrument except [Station.tick]
