@@ -22,6 +22,8 @@ None.
 13. Until the earliest TIME, the rows and the journal are those of the same visit without
     `--center-at`.
 14. Saving the curve never replaces the file that the command is writing its rows or journal to.
+15. No mass is reported as faulty from a pulse that left 5,000 counts or more of its motion
+    unexplained.
 
 ## Other rules
 - The first centering doesn't wait for calm. Only routine centering does.
@@ -68,9 +70,11 @@ None.
 - A mass passes its test with a period of 4.5 to 5.5 s, a damping of 0.6 to 0.8, a push of 1.5 to
   2.5 V, and a fit that leaves at most 15% of the motion unexplained. A pulse that fails is repeated
   in calm, after another centering, until three have failed in calm. The journal then gives the last
-  pulse in which a mass passed and all that didn't had figures out of range, or else the last pulse.
-- In that last pulse, a mass isn't reported if its fit failed with 5,000 counts or more unexplained.
-  The journal says that the ground shook too much, though that mass may be faulty as well.
+  pulse in which a mass passed and all that didn't had figures out of range and under 5,000 counts
+  unexplained, or else the last pulse.
+- In that last pulse, a mass that failed with 5,000 counts or more unexplained isn't reported,
+  whatever its figures. The journal says that the ground shook too much, though that mass may be
+  faulty as well.
 - A fault in the setup ends the visit with nothing recorded in service. So does shaking that still
   prevents the setup half an hour after arrival.
 - A clamp that isn't confirmed is opened and closed again, for six tries in all.

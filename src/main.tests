@@ -173,15 +173,28 @@ test "trains that keep postponing a routine centering don't make it fail" with s
 
 // The noise becomes the background, so the pulses that it spoils seem to be in calm.
 test "a steady noise that spoils the test pulse isn't blamed on sound masses" with scenarios {
-  (arguments, faults) = each(
-    ("--site 46011 --warming 0 --shake 0s 2h 10", 1),
-    ("--site 45060 --warming 31 --shake 22s 2h 13 --fault w weak-damping", 2),
+  arguments = each(
+    "--site 46011 --warming 0 --shake 0s 2h 10",
+    // W is faulty, but its last pulse leaves 7,500 counts unexplained.
+    "--site 45060 --warming 31 --shake 22s 2h 13 --fault w weak-damping",
   )
   with_tool(() => {
     visit = run_command(arguments)
-    expect visit.exit_code == 1 and visit.stderr.count("FAULT") == faults
+    expect visit.exit_code == 1 and visit.stderr.count("FAULT") == 1
     expect visit.stderr.contains("FAULT: the ground shook too much to finish the setup")
-    expect visit.stderr.contains("FAULT: W's response is out of range") == (faults == 2)
+  })
+}
+
+test "a faulty mass is still reported from a pulse that only blurred another" with scenarios {
+  jolts = "--shake 59s 1s 25 --shake 78s 1s 25 --shake 97s 1s 25"
+  with_tool(() => {
+    visit = run_command("--site 41 --fault u weak-damping {jolts}")
+    expect visit.exit_code == 1
+      and visit.stderr.lines().last_items(5)[..3] == [
+        "0:01:44  FAULT: U's response is out of range: period 5.10 s, damping 0.398, push 1997 mV",
+        "0:01:44  W responds well: period 4.93 s, damping 0.651, push 1952 mV",
+        "0:01:44  FAULT: the ground shook too much to finish the setup",
+      ]
   })
 }
 

@@ -37,10 +37,11 @@ pub spec fn all_pass(responses: [Response; 3]) -> Bool {
   every i in 0..3 { passes(responses[i]) }
 }
 
-// A mass passed, and all that didn't had figures out of range.
+// A mass passed, and all that didn't had figures out of range and under 5,000 counts unexplained.
 pub spec fn tells_apart(responses: [Response; 3]) -> Bool {
-  (any i in 0..3 { passes(responses[i]) })
-    and every i in 0..3 { passes(responses[i]) or not has_good_figures(responses[i]) }
+  (any i in 0..3 { passes(responses[i]) }) and every i in 0..3 {
+    passes(responses[i]) or not (has_good_figures(responses[i]) or responses[i].noise >= 5000.0)
+  }
 }
 
 pub fn Response.verdict(self) -> Verdict {
@@ -54,20 +55,21 @@ pub fn Response.verdict(self) -> Verdict {
 // dead coil only the site's hum is left, which is at most about 2,000.
 const blurring_counts = 5000.0
 
-// Whether the fit failed with so much other motion that a sound mass's might have too.
+// Whether the mass failed amid so much other motion that a sound one might have too.
 pub fn Response.is_blurred(self) -> Bool {
-  claim result == (not (@misfit <= 0.15) and @noise >= 5000.0)
+  claim result == (not passes(self) and @noise >= 5000.0)
 
-  @verdict() is :unclear and @noise >= blurring_counts
+  @verdict() is not :good and @noise >= blurring_counts
 }
 
-// Whether a pulse shows which masses are sound. Shaking blurs all three responses alike, so if one
-// passes, the figures of all can be trusted. But one that fails only by its blur settles nothing.
+// Whether a pulse shows which masses are sound. A jolt can spoil one mass's figures and spare
+// another's, so a pass doesn't vouch for a mass that's blurred, or that fails only by its misfit.
 pub fn is_conclusive(responses: [Response; 3]) -> Bool {
   claim result == tells_apart(responses)
 
   responses.any(found => found.verdict() is :good)
     and responses.all(found => found.verdict() is :good or not found.is_in_range())
+    and not responses.any(found => found.is_blurred())
 }
 
 // Removes the straight line that fits best, which is mostly the last of the spring's creep.

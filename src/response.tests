@@ -91,11 +91,13 @@ fn conclusive(periods: [F64; 3], misfits: [F64; 3]) -> Bool {
 }
 
 test conclusive {
-  [5.0, 5.0, 5.0], [0.02, 0.02, 0.02] => true
-  // A soft spring, in calm and in a steady noise.
-  [5.0, 6.2, 5.0], [0.02, 0.02, 0.02] => true
-  [5.0, 6.2, 5.0], [0.14, 0.17, 0.13] => true
-  // Sound masses, in that noise and in a jolt.
-  [5.0, 5.0, 5.0], [0.14, 0.17, 0.13] => false
-  [1.2, 9.0, 2.5], [0.95, 0.98, 0.97] => false
+  [5.0, 5.0, 5.0], [0.02, 0.02, 0.02]  => true
+  // A soft spring, in calm, and with up to 5,000 counts unexplained. Only its own counts matter.
+  [5.0, 6.2, 5.0], [0.02, 0.02, 0.02]  => true
+  [5.0, 6.2, 5.0], [0.14, 0.099, 0.13] => true
+  [5.0, 6.2, 5.0], [0.02, 0.1, 0.02]   => false
+  [5.0, 6.2, 5.0], [0.14, 0.17, 0.13]  => false
+  // Sound masses, in a steady noise and in a jolt.
+  [5.0, 5.0, 5.0], [0.14, 0.17, 0.13]  => false
+  [1.2, 9.0, 2.5], [0.95, 0.98, 0.97]  => false
 }

@@ -49,9 +49,9 @@ pub fn run(edit station: Station) -> Bool {
     }
   }
 
-  // Failing that, no mass is blamed for a fit that the ground may have spoiled.
+  // No mass is blamed for a fit that the ground may have spoiled.
   claim before Journal.note(_, event) {
-    if event is :tested(_, found) { were_told_apart() or not found.is_blurred() }
+    if event is :tested(_, found) { not found.is_blurred() }
   }
 
   // The team is told of a centering that fails, and of no other.
@@ -98,7 +98,7 @@ pub fn run(edit station: Station) -> Bool {
       reported = last_conclusive else responses
 
       // The detector misses a jolt while the coil is on, and a noise that it has got used to.
-      blurred = triples.map(reported, found => last_conclusive is none and found.is_blurred())
+      blurred = triples.map(reported, found => found.is_blurred())
       for axis in Axis.all {
         invariant centering.named() == []
 
