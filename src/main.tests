@@ -149,9 +149,50 @@ test "a jolt in a test pulse doesn't get a sound mass reported as faulty" with s
   })
 }
 
-// The options for `count` spells of shaking, a minute apart.
-fn trains(start: Duration, length: Duration, strength: Int, count: Int) -> Text {
-  List.filled_by(count, i => "--shake {start + 1m * i} {length} {strength}").join(" ")
+// The options for `count` spells of shaking.
+fn trains(
+  start: Duration,
+  length: Duration,
+  strength: Int,
+  count: Int,
+  period: Duration = 1m,
+) -> Text {
+  List.filled_by(count, i => "--shake {start + period * i} {length} {strength}").join(" ")
+}
+
+test "shaking that makes a sound motor seem to ignore a move doesn't fail the setup"
+    with scenarios {
+  with_tool(() => {
+    visit = run_command("--site 180 --warming -40 --record 1m {trains(43s, 7s, 2000, 20, 38s)}")
+    expect visit.exit_code == 0 and visit.stderr.contains("0:14:01  setup is finished, recording")
+  })
+}
+
+test "a motor that ignored only a move or two is in doubt, and its mass isn't named"
+    with scenarios {
+  set_time_limit(120s)
+  (arguments, lines) = each(
+    (
+      "--site 2356 --fault w jammed-motor --center-at 94s",
+      "W 249 mV\n0:03:42  FAULT: W couldn't be centered\n0:03:42  V's motor is in doubt\n0:30:44",
+    ),
+    (
+      "--site 2908 --fault u jammed-motor {trains(12s, 2s, 100_000, 3, 79s)}",
+      "unlocked\n0:03:50  FAULT: U couldn't be centered\n0:03:50  W's motor is in doubt\n0:03:50",
+    ),
+    (
+      "--site 432 --fault u jammed-motor --fault v jammed-motor",
+      "unlocked\n0:03:25  FAULT: V couldn't be centered\n0:03:25  U's motor is in doubt\n0:03:25",
+    ),
+    (
+      "--site 390 --fault v jammed-motor --fault w jammed-motor",
+      "0:02:28  FAULT: V couldn't be centered\n0:02:28  FAULT: W couldn't be centered\n0:02:28",
+    ),
+  )
+  with_tool(() => {
+    visit = run_command(arguments)
+    expect visit.exit_code == 1 and visit.stderr.contains("{lines}  locking\n")
+  })
 }
 
 // V's fault is why there's a second centering, which is the one that the trains keep undoing.
