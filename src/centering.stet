@@ -72,9 +72,13 @@ pub fn Centering.plan(edit self, forecasts: [Forecast; 3], now: Size, is_shaking
     }
   }
 
-  // Where shaking may be the cause, only a mass that has ignored its motor is named.
-  claim if result is :finish(:stuck(masses)) and (old @is_shaken or is_shaking) {
-    every i in 0..3 { not masses[i] or @checks[i].strikes > 0 }
+  // A sound motor can seem to ignore a move or two. So where shaking or another motor may be the
+  // cause, only a mass with three strikes is named. One that's centered never is with fewer.
+  claim if result is :finish(:stuck(masses)) {
+    has_other_cause = old @is_shaken or is_shaking or any j in 0..3 { @checks[j].strikes >= 3 }
+    every i in 0..3 {
+      if masses[i] and (has_other_cause or is_centered(forecasts[i])) { @checks[i].strikes >= 3 }
+    }
   }
 
   // A mass earns a strike only by ignoring its own motor, as seen in calm.
