@@ -11,8 +11,10 @@ None.
    signals that README.md warns of can prevent that.
 5. A sample with no marks is the ground's motion, from an instrument that was centered and passed
    its test pulse.
-6. A sound mass is never blamed for another mass's fault.
-7. When a centering fails, I'm told of each mass that couldn't be centered.
+6. A sound mass is never blamed for another mass's fault, within the limit that README.md gives:
+   naming rests on evidence. Saying that a motor is in doubt isn't blame.
+7. When a centering fails, I'm told of each mass that couldn't be centered. Saying that its motor is
+   in doubt is enough.
 8. Every routine centering that begins gets exactly one ending in the journal: centered, failed or
    cut short.
 9. A sound mass is never named just because the recording ended.
@@ -24,6 +26,8 @@ None.
 14. Saving the curve never replaces the file that the command is writing its rows or journal to.
 15. No mass is reported as faulty from a pulse that left 5,000 counts or more of its motion
     unexplained.
+16. When a centering fails after its 14 rounds, every mass with an ignored move standing against it
+    is either named or said to be in doubt.
 
 ## Other rules
 - The first centering doesn't wait for calm. Only routine centering does.
@@ -52,11 +56,14 @@ None.
 - No round of a routine centering begins in the last 24 s, so the recording ends on time.
 - A centering fails after 14 rounds in calm. That happens with a jammed motor, a center that's
   beyond the screw's reach, or sometimes a temperature that changes by more than 1.5 °C a minute.
-- A centering that fails names the masses that didn't follow their motors, once each, in the order
-  U, V, W. If they all did, it names those that are off center in its last round.
-- If they all did and the ground shook between those rounds, the centering doesn't fail, but begins
-  its count again. So trains can keep it going, and the samples marked `M`, until the drift slows.
-- Shaking alone never gets a mass named.
+- A centering that fails names the masses whose motors have failed, by three or more ignored moves,
+  once each, in the order U, V, W. If none has, it names those that are off center in its last
+  round. A followed move cancels an ignored one, and can cancel just one in advance.
+- If none has and the ground shook between those rounds, the centering doesn't fail, but begins its
+  count again, with the ignored moves still standing. So trains can keep it going, and the samples
+  marked `M`, until the drift slows.
+- A motor in doubt doesn't count as named, or as having failed before.
+- Shaking alone never gets a mass named, within the same limit as rule 6.
 - A jammed mass whose motor was never tried isn't named, since it looks just like a sound one.
 - A center beyond the screw's reach counts as a fault, so that mass is named. It can happen with no
   `--fault`, after an hour or more at a `--warming` near ±40.

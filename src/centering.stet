@@ -13,7 +13,7 @@ const arrived_millivolts = 500
 // A sound motor needs about four. This many can run a screw from end to end.
 const most_rounds = 14
 
-pub type Outcome = centered([Millivolts; 3]) | stuck(Masses)
+pub type Outcome = centered([Millivolts; 3]) | stuck(named: Masses, in_doubt: Masses)
 
 // The steps are for each motor, with up positive.
 pub type Plan = turn([Steps; 3]) | finish(Outcome)
@@ -45,8 +45,12 @@ pub spec fn all_centered(forecasts: [Forecast; 3]) -> Bool {
   every i in 0..3 { is_centered(forecasts[i]) }
 }
 
-spec fn has_failed(check: MotorCheck, forecast: Forecast) -> Bool {
-  check.strikes >= 2 or (check.strikes == 1 and not is_centered(forecast))
+spec fn any_has_failed(checks: [MotorCheck; 3]) -> Bool {
+  any i in 0..3 { checks[i].strikes >= 3 }
+}
+
+fn Centering.give_up_on(self, masses: Masses) -> Outcome {
+  :stuck(masses, triples.map([0, 1, 2], i => @checks[i].is_in_doubt() and not masses[i]))
 }
 
 // A round in which the ground shook isn't held against the motors.
@@ -59,23 +63,20 @@ pub fn Centering.plan(edit self, forecasts: [Forecast; 3], now: Size, is_shaking
 
   // A failure always names a mass, and the team waits no more than 14 calm rounds for the verdict.
   // The count starts again only if the ground has shaken and no motor has failed.
-  claim if result is :finish(:stuck(masses)) { masses.has(true) }
+  claim if result is :finish(:stuck(masses, _)) { masses.has(true) }
   claim if result is :turn(_) {
     (counted, was_shaken) = (old @rounds + Int(not is_shaking), old @is_shaken or is_shaking)
     if counted < 14 {
       @rounds == counted and @is_shaken == was_shaken
     } else {
-      was_shaken
-        and (every i in 0..3 { not has_failed(@checks[i], forecasts[i]) })
-        and @rounds == 0
-        and not @is_shaken
+      was_shaken and not any_has_failed(@checks) and @rounds == 0 and not @is_shaken
     }
   }
 
   // A sound motor can seem to ignore a move or two. So where shaking or another motor may be the
   // cause, only a mass with three strikes is named. One that's centered never is with fewer.
-  claim if result is :finish(:stuck(masses)) {
-    has_other_cause = old @is_shaken or is_shaking or any j in 0..3 { @checks[j].strikes >= 3 }
+  claim if result is :finish(:stuck(masses, _)) {
+    has_other_cause = old @is_shaken or is_shaking or any_has_failed(@checks)
     every i in 0..3 {
       if masses[i] and (has_other_cause or is_centered(forecasts[i])) { @checks[i].strikes >= 3 }
     }
@@ -94,17 +95,22 @@ pub fn Centering.plan(edit self, forecasts: [Forecast; 3], now: Size, is_shaking
     }
   }
 
-  // If any motor has failed, it names just those that have. So a mass with no strike is never
-  // blamed for another's fault. Otherwise it names just the masses that are off center.
-  claim if result is :finish(:stuck(masses)) {
+  // If any motor has failed, it names just those that have. Otherwise it names just the masses
+  // that are off center.
+  claim if result is :finish(:stuck(masses, _)) {
     every i in 0..3 {
       masses[i]
-        == if any j in 0..3 { has_failed(@checks[j], forecasts[j]) } {
-          has_failed(@checks[i], forecasts[i])
+        == if any_has_failed(@checks) {
+          @checks[i].strikes >= 3
         } else {
           not is_centered(forecasts[i])
         }
     }
+  }
+
+  // No strike goes unmentioned, and nothing else puts a motor in doubt.
+  claim if result is :finish(:stuck(masses, in_doubt)) {
+    every i in 0..3 { in_doubt[i] == (@checks[i].strikes > 0 and not masses[i]) }
   }
 
   var steps: [Steps; 3] = [0; 3], off_center = [false; 3]
@@ -123,11 +129,11 @@ pub fn Centering.plan(edit self, forecasts: [Forecast; 3], now: Size, is_shaking
   if is_shaking { @is_shaken = true } else { @rounds += 1 }
   if @rounds < most_rounds { return :turn(steps) }
 
-  failed = triples.map([0, 1, 2], i => @checks[i].has_failed(off_center[i]))
-  if failed.has(true) { return :finish(:stuck(failed)) }
+  failed = triples.map(@checks, check => check.has_failed())
+  if failed.has(true) { return :finish(@give_up_on(failed)) }
 
-  // The motors all work, so something kept undoing their moves. In calm, that can only be drift.
-  if not @is_shaken { return :finish(:stuck(off_center)) }
+  // No motor has failed, so something may have kept undoing their moves. In calm, that's drift.
+  if not @is_shaken { return :finish(@give_up_on(off_center)) }
   @rounds = 0
   @is_shaken = false
   :turn(steps)
@@ -143,11 +149,7 @@ pub fn Centering.cut_short(self, failed_before: Masses) -> Masses {
     result[i] == (strikes >= 2 and (strikes - on_stop >= 2 or strikes > 5 or failed_before[i]))
   }
 
-  triples.map([0, 1, 2], i => if failed_before[i] {
-    @checks[i].has_failed(is_off_center: false)
-  } else {
-    @checks[i].has_plainly_failed()
-  })
+  triples.map([0, 1, 2], i => @checks[i].has_failed_when_cut_short(failed_before[i]))
 }
 
 fn step_after(done: Int, steps: Steps) -> Step {
@@ -186,8 +188,9 @@ pub fn center_at_once(edit station: Station, deadline: Size) -> Outcome? {
   claim (result is some(:centered(_)))
     == (last settling.forecast returned some(forecasts) and all_centered(forecasts))
 
-  claim given_up_on() == if result is some(:stuck(masses)) { in_order(masses) } else { [] }
-  claim if result is some(:stuck(_)) { given_up_on().size > 0 }
+  claim given_up_on() == if result is some(:stuck(masses, _)) { in_order(masses) } else { [] }
+  claim left_in_doubt() == if result is some(:stuck(_, in_doubt)) { in_order(in_doubt) } else { [] }
+  claim if result is some(:stuck(_, _)) { given_up_on().size > 0 }
 
   claim before Centering.plan(_, forecasts, now, is_shaking) {
     is_latest(forecasts, now, is_shaking)
@@ -215,7 +218,7 @@ pub fn center_at_once(edit station: Station, deadline: Size) -> Outcome? {
 // The masses that each failed centering so far has given up on, once each and in order. Only the
 // last can have been cut short.
 pub spec fn given_up_on() -> [Axis] {
-  Centering.plan.calls.flat_map(call => if call.result is some(:finish(:stuck(masses))) {
+  Centering.plan.calls.flat_map(call => if call.result is some(:finish(:stuck(masses, _))) {
     in_order(masses)
   } else {
     []
@@ -236,24 +239,55 @@ pub spec fn named() -> [Axis] {
   })
 }
 
+// The masses whose motors each failed centering so far has left in doubt, once each and in order.
+pub spec fn left_in_doubt() -> [Axis] {
+  Centering.plan.calls.flat_map(call => if call.result is some(:finish(:stuck(_, in_doubt))) {
+    in_order(in_doubt)
+  } else {
+    []
+  })
+}
+
+// The masses whose motors the journal has said are in doubt.
+pub spec fn doubted() -> [Axis] {
+  Journal.note.calls.flat_map(call => if call.args.event is :in_doubt(axis) { [axis] } else { [] })
+}
+
 // The journal has named these masses, and no others.
 pub spec fn were_named(masses: Masses) -> Bool {
   masses[0] == named().has(:u) and masses[1] == named().has(:v) and masses[2] == named().has(:w)
 }
 
 pub fn report(now: Size, outcome: Outcome) {
-  claim named() == if outcome is :stuck(masses) { in_order(masses) } else { [] }
-  claim if outcome is :stuck(masses) { were_named(masses) }
+  claim named() == if outcome is :stuck(masses, _) { in_order(masses) } else { [] }
+  claim if outcome is :stuck(masses, _) { were_named(masses) }
+  claim doubted() == if outcome is :stuck(_, in_doubt) { in_order(in_doubt) } else { [] }
+  claim before Journal.note(_, event) {
+    if event is :not_centered(_) { doubted() == [] }
+  }
+
   claim Journal.note.calls.count(call => call.args.event is :drifted(_)) == 0
   claim Journal.note.calls.count(call => call.args.event is :centered(_) | :cut_short)
     == Int(outcome is :centered(_))
   claim before Journal.note(_, event) {
-    event is :not_centered(_)
+    event is :not_centered(_) | :in_doubt(_)
       or (event is :centered(_) and outcome is :centered(_) and Journal.note never called)
   }
 
   match outcome {
     :centered(positions) => Journal.note(now, :centered(positions))
-    :stuck(masses) => for axis in axes_of(masses) { Journal.note(now, :not_centered(axis)) }
+    :stuck(masses, in_doubt) => {
+      for axis in axes_of(masses) {
+        invariant doubted() == []
+
+        Journal.note(now, :not_centered(axis))
+      }
+
+      for done, axis in axes_of(in_doubt) {
+        invariant named() == in_order(masses) and doubted() == in_order(in_doubt)[..done]
+
+        Journal.note(now, :in_doubt(axis))
+      }
+    }
   }
 }

@@ -9,6 +9,7 @@ pub type Event =
   | still_locked(Axis)
   | centered([Millivolts; 3])
   | not_centered(Axis)
+  | in_doubt(Axis)  // Its motor may be sound or jammed. That's no fault.
   | tested(Axis, Response)
   | testing_again
   | too_shaky
@@ -63,6 +64,7 @@ fn Event.text(self) -> Text {
     :still_locked(axis) => "FAULT: {axis.label} didn't unlock"
     :centered([u, v, w]) => "centered: U {u} mV, V {v} mV, W {w} mV"
     :not_centered(axis) => "FAULT: {axis.label} couldn't be centered"
+    :in_doubt(axis) => "{axis.label}'s motor is in doubt"
     :tested(axis, found) => describe_response(axis, found)
     :testing_again => "the test pulse didn't pass, and will be repeated in calm"
     :too_shaky => "FAULT: the ground shook too much to finish the setup"
@@ -94,6 +96,8 @@ pub fn line(now: Size, event: Event) -> Text {
   claim if event is :not_centered(axis) {
     result.ends_with("  FAULT: {axis.label} couldn't be centered")
   }
+
+  claim if event is :in_doubt(axis) { result.ends_with("  {axis.label}'s motor is in doubt") }
 
   seconds = now / samples_per_second
   "{seconds / 3600}:{(seconds / 60 % 60).zero_pad(2)}:{(seconds % 60).zero_pad(2)}  {event.text()}"

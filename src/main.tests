@@ -80,8 +80,6 @@ test "it tells jammed masses from sound ones, wherever they've drifted" with sce
     ("--site 25918 --fault w weak-damping", "V"),
     // One of them drifts through its center, and out on the other side.
     ("--site 512 --warming 40", "UW"),
-    // One of them leaves its center only two moves before the end.
-    ("--site 3629 --warming 2", "UV"),
     // Shaking scatters the sound masses just before the last round.
     ("--site 444360 --warming 40 --shake 299s 246s 2274", "V"),
     // Shaking that the detector has got used to makes a jammed mass seem to move.
@@ -183,6 +181,15 @@ test "a motor that ignored only a move or two is in doubt, and its mass isn't na
     (
       "--site 432 --fault u jammed-motor --fault v jammed-motor",
       "unlocked\n0:03:25  FAULT: V couldn't be centered\n0:03:25  U's motor is in doubt\n0:03:25",
+    ),
+    (
+      "--site 1840 --warming -40 --fault w jammed-motor {trains(45s, 25s, 1000, 3, 85s)}",
+      "unlocked\n0:05:31  FAULT: W couldn't be centered\n0:05:31  V's motor is in doubt\n0:05:31",
+    ),
+    // V leaves its center only two moves before the end.
+    (
+      "--site 3629 --warming 2 --fault u jammed-motor --fault v jammed-motor",
+      "unlocked\n0:05:15  FAULT: U couldn't be centered\n0:05:15  V's motor is in doubt\n0:05:15",
     ),
     (
       "--site 390 --fault v jammed-motor --fault w jammed-motor",

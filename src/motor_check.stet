@@ -15,7 +15,11 @@ const followed_millivolts_per_step = 2
 // A move that's ignored is a strike, and one that's followed takes a strike away. That can earn
 // only one in advance, since a screw that has turned well may then come to its end.
 const fewest_strikes = -1
-const failing_strikes = 2
+
+// A move or two can't always tell a sound motor from a jammed one. But a centering that's cut short
+// has no more to go on.
+const failing_strikes = 3
+const failing_strikes_when_cut_short = 2
 
 // A sound mass that's far beyond its stop seems to ignore its motor too. But this many moves from a
 // stop would run its screw from end to end.
@@ -100,12 +104,13 @@ pub fn MotorCheck.observe(edit self, forecast: Forecast, now: Size) {
   @moves = 0
 }
 
-// Ending off center is a strike too, but never enough by itself.
-pub fn MotorCheck.has_failed(self, is_off_center: Bool) -> Bool {
-  @strikes >= failing_strikes - Int(is_off_center)
-}
+// These two are for a centering that has had all its rounds.
+pub fn MotorCheck.has_failed(self) -> Bool { @strikes >= failing_strikes }
 
-// Whether it has failed by more than a stop could explain.
-pub fn MotorCheck.has_plainly_failed(self) -> Bool {
-  @strikes >= strikes_from_end_to_end or @strikes - @strikes_on_stop >= failing_strikes
+pub fn MotorCheck.is_in_doubt(self) -> Bool { 0 < @strikes < failing_strikes }
+
+// Unless it has failed before, this takes more than a stop could explain.
+pub fn MotorCheck.has_failed_when_cut_short(self, failed_before: Bool) -> Bool {
+  excused = if failed_before { 0 } else { @strikes_on_stop }
+  @strikes >= strikes_from_end_to_end or @strikes - excused >= failing_strikes_when_cut_short
 }

@@ -31,7 +31,7 @@ fn is_asked_for(center_at: [Duration], served_until: Size, now: Size) -> Bool {
 spec fn unended() -> Int {
   Journal.note.calls.count(call => call.args.event is :drifted(_))
     - Journal.note.calls.count(call => call.args.event is :centered(_) | :cut_short)
-    - Centering.plan.calls.count(call => call.result is some(:finish(:stuck(_))))
+    - Centering.plan.calls.count(call => call.result is some(:finish(:stuck(_, _))))
 }
 
 spec fn is_end_of_check(now: Int) -> Bool {
@@ -83,6 +83,7 @@ pub fn record(edit station: Station, samples: Size, center_at: [Duration] = []) 
 
   // The team is told of every centering that fails, and of no other.
   claim centering.named() == centering.given_up_on()
+  claim centering.doubted() == centering.left_in_doubt()
   claim result == (centering.given_up_on().size == 0)
   claim before Centering.cut_short(_, failed_before) { centering.were_named(failed_before) }
 
@@ -126,6 +127,7 @@ pub fn record(edit station: Station, samples: Size, center_at: [Duration] = []) 
   var under_way: Centering? = none, is_postponed = false, rest_until = 0, failed = [false; 3]
   while end - station.now >= longest_round {
     invariant centering.named() == centering.given_up_on()
+    invariant centering.doubted() == centering.left_in_doubt()
     invariant failed.has(true) == (centering.given_up_on().size > 0)
     invariant centering.were_named(failed)
     invariant unended() == Int(under_way is not none)
@@ -181,7 +183,7 @@ pub fn record(edit station: Station, samples: Size, center_at: [Duration] = []) 
         under_way = none
         served_until = station.now
         centering.report(station.now, outcome)
-        if outcome is :stuck(masses) {
+        if outcome is :stuck(masses, _) {
           failed = triples.map([0, 1, 2], i => failed[i] or masses[i])
           rest_until = station.now + rest_after_failure
         }
@@ -198,6 +200,6 @@ pub fn record(edit station: Station, samples: Size, center_at: [Duration] = []) 
   unfinished = under_way else return not failed.has(true)
   Journal.note(station.now, :cut_short)
   given_up = unfinished.cut_short(failed_before: failed)
-  centering.report(station.now, :stuck(given_up))
+  centering.report(station.now, :stuck(given_up, in_doubt: [false; 3]))
   not failed.has(true) and not given_up.has(true)
 }

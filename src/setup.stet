@@ -56,7 +56,10 @@ pub fn run(edit station: Station) -> Bool {
 
   // The team is told of a centering that fails, and of no other.
   claim centering.named() == centering.given_up_on()
-  claim if result { centering.given_up_on().size == 0 }
+  claim centering.doubted() == centering.left_in_doubt()
+  claim if result {
+    centering.given_up_on().size == 0 and centering.left_in_doubt() == []
+  }
 
   // Nothing drives the instrument after the pulse that passed.
   claim before Instrument.exchange(_) {
@@ -65,7 +68,7 @@ pub fn run(edit station: Station) -> Bool {
 
   still_locked = axes_of(clamps.unlock(edit station))
   for axis in still_locked {
-    invariant centering.named() == []
+    invariant centering.named() == [] and centering.doubted() == []
 
     Journal.note(station.now, :still_locked(axis))
   }
@@ -77,6 +80,7 @@ pub fn run(edit station: Station) -> Bool {
   var calm_pulses = 0, last_conclusive: [Response; 3]? = none
   loop {
     invariant centering.named() == [] and centering.given_up_on() == []
+    invariant centering.doubted() == [] and centering.left_in_doubt() == []
     invariant calm_pulses <= pulse.measure.calls.size and calm_pulses < 3
     invariant if last_conclusive is some(kept) {
       response.tells_apart(kept)
@@ -87,7 +91,7 @@ pub fn run(edit station: Station) -> Bool {
 
     outcome = centering.center_at_once(edit station, deadline) else break
     centering.report(station.now, outcome)
-    if outcome is :stuck(_) { return false }
+    if outcome is :stuck(_, _) { return false }
 
     responses = pulse.measure(edit station)
     is_good = responses.all(found => found.verdict() is :good)
@@ -100,7 +104,7 @@ pub fn run(edit station: Station) -> Bool {
       // The detector misses a jolt while the coil is on, and a noise that it has got used to.
       blurred = triples.map(reported, found => found.is_blurred())
       for axis in Axis.all {
-        invariant centering.named() == []
+        invariant centering.named() == [] and centering.doubted() == []
 
         if not blurred[Int(axis)] {
           Journal.note(station.now, :tested(axis, reported[Int(axis)]))

@@ -26,7 +26,7 @@ fn report_survey(now: Size, ended: Survey) -> Curve? {
   claim Journal.note.calls.count(call => call.args.event is :survey_incomplete)
     == Int(whole_windows(ended.samples) < ended.wanted)
 
-  claim centering.named() == []
+  claim centering.named() == [] and centering.doubted() == []
 
   site_curve = ended.curve()
   Journal.note(now, :surveyed(ended.tally()))
@@ -43,6 +43,7 @@ fn work(
   center_at: [Duration],
 ) -> (Bool, Curve?) {
   claim centering.named() == centering.given_up_on()
+  claim centering.doubted() == centering.left_in_doubt()
   claim if result.0 { centering.given_up_on().size == 0 }
   claim if result.0 and windows is some(wanted) {
     last Station.leave_service returned some(ended) and whole_windows(ended.samples) >= wanted
@@ -51,7 +52,12 @@ fn work(
   if not setup.run(edit station) { return (false, none) }
   Journal.note(station.now, :recording)
   station.enter_service(windows.map(wanted => Survey.new(wanted)))
+  prove centering.named() == [] and centering.given_up_on() == []
+  prove centering.doubted() == [] and centering.left_in_doubt() == []
   is_sound = routine.record(edit station, samples, center_at)
+  prove centering.named() == centering.given_up_on()
+  prove centering.doubted() == centering.left_in_doubt()
+  prove if is_sound { centering.given_up_on().size == 0 }
   ended = station.leave_service() else return (is_sound, none)
   (is_sound and ended.is_complete(), report_survey(station.now, ended))
 }
@@ -65,7 +71,7 @@ fn report_locks(now: Size, loose: Masses) {
       in_order(loose).map(axis => Event.not_locked(axis))
     }
 
-  claim centering.named() == []
+  claim centering.named() == [] and centering.doubted() == []
 
   for axis in axes_of(loose) { Journal.note(now, :not_locked(axis)) }
   if not loose.has(true) { Journal.note(now, :ready_to_carry) }
@@ -131,6 +137,9 @@ pub fn run(samples: Size, windows: WindowCount? = none, center_at: [Duration] = 
 
   // The journal names just the masses that a centering gave up on, once each time and in order.
   claim centering.named() == centering.given_up_on()
+
+  // The same goes for the motors that a centering left in doubt.
+  claim centering.doubted() == centering.left_in_doubt()
 
   // No mass is reported as faulty from a pulse that left 5,000 counts of its motion unexplained.
   claim before Journal.note(_, event) {

@@ -103,10 +103,12 @@ test "a centering that fails names the jammed masses, and no sound one" (
     // Only jammed masses are named, once each and in order.
     expect named == axes_of(jammed).filter(axis => named.has(axis))
 
-    // One that has only just drifted out may not have been tried yet.
+    // One that has only just drifted out may be in doubt, or may not have been tried yet.
     if verdict is some((now, _)) {
       for axis in axes_of(jammed) {
-        expect named.has(axis) or Instrument.frames[now - 1][Int(axis)].position.abs() < 500
+        expect named.has(axis)
+          or Journal.entries.has((now, :in_doubt(axis)))
+          or Instrument.frames[now - 1][Int(axis)].position.abs() < 500
       }
     }
   }
