@@ -53,6 +53,7 @@ None.
   its stop can set it off.
 - A lasting noise becomes the background over tens of minutes, so that a factory doesn't prevent
   centering for good. Strong shaking never does, and at the loudest sites 8 times the hum is strong.
+  While a mass is on its stop, even a mild noise may not become the background.
 - No round of a routine centering begins in the last 24 s, so the recording ends on time.
 - A centering fails after 14 rounds in calm. That happens with a jammed motor, a center that's
   beyond the screw's reach, or sometimes a temperature that changes by more than 1.5 °C a minute.
@@ -84,6 +85,7 @@ None.
   faulty as well.
 - A fault in the setup ends the visit with nothing recorded in service. So does shaking that still
   prevents the setup half an hour after arrival.
+- Exit code 0 doesn't mean that any row is unmarked.
 - A clamp that isn't confirmed is opened and closed again, for six tries in all.
 - If the output can't be written, as on a full disk or a closed pipe, the recording stops, the
   masses are locked and the exit code is 1. A journal that's lost to a full disk changes nothing.

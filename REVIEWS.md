@@ -1,4 +1,6 @@
 # Reviews
+Bugs 1 to 4 below have since been fixed, as have the curve that replaced the recording and SIGXCPU,
+SIGUSR1 and SIGALRM. The owner has settled the other points, and bug 5, as the program has them.
 
 ## 2027-01-09, at 16985f6
 
