@@ -156,6 +156,8 @@ pub fn run(samples: Size, windows: WindowCount? = none, center_at: [Duration] = 
   (is_sound, site_curve) = work(edit station, samples, windows, center_at)
 
   Journal.note(station.now, :locking)
+  prove centering.named() == centering.given_up_on()
+  prove centering.doubted() == centering.left_in_doubt()
   loose = clamps.lock(edit station)
   report_locks(station.now, loose)
   Findings {
