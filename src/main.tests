@@ -34,6 +34,43 @@ test "the exit code says whether there was a fault, and whether it can be carrie
   })
 }
 
+test "a clamp that stays shut ends the visit at once, and the masses are locked" with scenarios {
+  with_tool(() => {
+    visit = run_command("--fault v seized-clamp")
+    expect visit.exit_code == 1
+    expect visit.stderr.lines() == [
+      "0:00:03  FAULT: V didn't unlock",
+      "0:00:03  locking",
+      "0:00:07  all three masses are confirmed locked: ready to carry",
+    ]
+  })
+}
+
+test "each loose mass gets its own line, after six tries" with scenarios {
+  with_tool(() => {
+    visit = run_command("--fault u blocked-clamp --fault w slipping-clamp --record 0s")
+    expect visit.exit_code == 3
+    expect visit.stderr.lines()[5..] == [
+      "0:01:07  setup is finished, recording",
+      "0:01:07  locking",
+      "0:01:46  DO NOT CARRY: U isn't confirmed locked",
+      "0:01:46  DO NOT CARRY: W isn't confirmed locked",
+    ]
+  })
+}
+
+test "shaking that lasts for half an hour ends the setup" with scenarios {
+  with_tool(() => {
+    visit = run_command("--shake 0s 2h 100000")
+    expect visit.exit_code == 1
+    expect visit.stderr.lines()[..3] == [
+      "0:00:03  unlocked",
+      "0:30:04  FAULT: the ground shook too much to finish the setup",
+      "0:30:04  locking",
+    ]
+  })
+}
+
 test "the journal says what's wrong with which mass" with scenarios {
   (arguments, message) = each(
     ("--fault u jammed-motor", "FAULT: U couldn't be centered\n"),
@@ -107,6 +144,21 @@ test "without the jammed motor, that site is centered in about a minute" with sc
     visit = run_command("--site 21 --record 1s")
     expect visit.exit_code == 0 and not visit.stderr.contains("FAULT")
     expect visit.stderr.contains("0:01:07  centered: U 36 mV, V 2 mV, W 11 mV\n")
+  })
+}
+
+test "a pulse that fails is repeated after another centering, and then reported" with scenarios {
+  with_tool(() => {
+    visit = run_command("--fault w soft-spring")
+    expect visit.exit_code == 1
+    expect visit.stderr.lines().last_items(7)[..6] == [
+      "0:01:26  the test pulse didn't pass, and will be repeated in calm",
+      "0:01:35  centered: U -43 mV, V 87 mV, W -21 mV",
+      "0:01:45  U responds well: period 5.11 s, damping 0.700, push 2000 mV",
+      "0:01:45  V responds well: period 5.18 s, damping 0.705, push 1999 mV",
+      "0:01:45  FAULT: W's response is out of range: period 5.98 s, damping 0.699, push 1998 mV",
+      "0:01:45  locking",
+    ]
   })
 }
 
@@ -243,6 +295,45 @@ test "a faulty mass is still reported from a pulse that only blurred another" wi
         "0:01:44  W responds well: period 4.93 s, damping 0.651, push 1952 mV",
         "0:01:44  FAULT: the ground shook too much to finish the setup",
       ]
+  })
+}
+
+test "a routine centering waits for calm, whether it's for drift or a time" with scenarios {
+  set_time_limit(120s)
+  (arguments, lines) = each(
+    (
+      "--record 1h30m --shake 50m 10m 40",
+      "0:52:52  routine centering is postponed while the ground shakes\n"
+        + "1:00:13  routine centering, from U 1716 mV, V 2102 mV, W 1507 mV\n"
+        + "1:00:35  centered: U 49 mV, V 13 mV, W -36 mV\n"
+        + "1:31:07  locking\n"
+        + "1:31:11  all three masses are confirmed locked: ready to carry",
+    ),
+    (
+      "--center-at 10m --shake 9m 3m 40 --record 15m",
+      "0:10:07  routine centering is postponed while the ground shakes\n"
+        + "0:12:13  routine centering, from U 507 mV, V 725 mV, W 464 mV\n"
+        + "0:12:32  centered: U -164 mV, V 38 mV, W 57 mV\n"
+        + "0:16:07  locking",
+    ),
+  )
+  with_tool(() => {
+    visit = run_command(arguments)
+    expect visit.exit_code == 0 and visit.stderr.contains(lines)
+  })
+}
+
+test "a routine centering that fails is tried again after half an hour" with scenarios {
+  set_time_limit(120s)
+  with_tool(() => {
+    visit = run_command("--warming 25 --fault w jammed-motor --record 50m")
+    expect visit.exit_code == 1
+    expect visit.stderr.lines().last_items(5)[..4] == [
+      "0:10:22  FAULT: W couldn't be centered",
+      "0:40:22  routine centering, from U 4470 mV, V 5069 mV, W 5654 mV",
+      "0:44:08  FAULT: W couldn't be centered",
+      "0:51:06  locking",
+    ]
   })
 }
 
@@ -448,6 +539,14 @@ test "each time gets a centering, unless another serves it or it's held back" wi
   with_tool(() => {
     visit = run_command(arguments)
     expect visit.exit_code == exit_code and visit.stderr.contains("\n{lines}")
+  })
+}
+
+test "a wrong option is told its limits" with scenarios {
+  with_tool(() => {
+    refused = run_command("--warming 101")
+    expect refused.exit_code == 2
+      and refused.stderr.contains("--warming: has to be from -100 to 100")
   })
 }
 
