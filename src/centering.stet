@@ -28,7 +28,7 @@ pub type Centering {
 
 pub fn Centering.new() -> Centering {
   claim result.rounds == 0 and not result.is_shaken
-  claim every i in 0..3 { result.checks[i].strikes == 0 }
+  claim every i in 0..3 { result.checks[i].ignored_moves == 0 }
 
   Centering { searches: [Search.new(); 3], checks: [MotorCheck.new(); 3] }
 }
@@ -46,7 +46,7 @@ pub spec fn all_centered(forecasts: [Forecast; 3]) -> Bool {
 }
 
 spec fn any_has_failed(checks: [MotorCheck; 3]) -> Bool {
-  any i in 0..3 { checks[i].strikes >= 3 }
+  any i in 0..3 { checks[i].ignored_moves >= 3 }
 }
 
 fn Centering.give_up_on(self, masses: Masses) -> Outcome {
@@ -74,17 +74,19 @@ pub fn Centering.plan(edit self, forecasts: [Forecast; 3], now: Size, is_shaking
   }
 
   // A sound motor can seem to ignore a move or two. So where shaking or another motor may be the
-  // cause, only a mass with three strikes is named. One that's centered never is with fewer.
+  // cause, it takes three ignored moves to name a mass. One that's centered always takes three.
   claim if result is :finish(:stuck(masses, _)) {
     has_other_cause = old @is_shaken or is_shaking or any_has_failed(@checks)
     every i in 0..3 {
-      if masses[i] and (has_other_cause or is_centered(forecasts[i])) { @checks[i].strikes >= 3 }
+      if masses[i] and (has_other_cause or is_centered(forecasts[i])) {
+        @checks[i].ignored_moves >= 3
+      }
     }
   }
 
-  // A mass earns a strike only by ignoring its own motor, as seen in calm.
+  // A move counts as ignored only if the mass ignored its own motor, as seen in calm.
   claim every i in 0..3 {
-    (@checks[i].strikes > old @checks[i].strikes)
+    (@checks[i].ignored_moves > old @checks[i].ignored_moves)
       == (not is_shaking and (old @checks[i]).is_ignored(forecasts[i], now))
   }
 
@@ -101,16 +103,18 @@ pub fn Centering.plan(edit self, forecasts: [Forecast; 3], now: Size, is_shaking
     every i in 0..3 {
       masses[i]
         == if any_has_failed(@checks) {
-          @checks[i].strikes >= 3
+          @checks[i].ignored_moves >= 3
         } else {
           not is_centered(forecasts[i])
         }
     }
   }
 
-  // No strike goes unmentioned, and nothing else puts a motor in doubt.
+  // No ignored move goes unmentioned, and nothing else puts a motor in doubt.
   claim if result is :finish(:stuck(masses, in_doubt)) {
-    every i in 0..3 { in_doubt[i] == (@checks[i].strikes > 0 and not masses[i]) }
+    every i in 0..3 {
+      in_doubt[i] == (@checks[i].ignored_moves > 0 and not masses[i])
+    }
   }
 
   var steps: [Steps; 3] = [0; 3], off_center = [false; 3]
@@ -142,11 +146,11 @@ pub fn Centering.plan(edit self, forecasts: [Forecast; 3], now: Size, is_shaking
 // The verdict on a centering that can't go on. Returns the masses that it gives up on, if any.
 // `failed_before` has those that an earlier centering gave up on.
 pub fn Centering.cut_short(self, failed_before: Masses) -> Masses {
-  // It takes two strikes. Being off center counts for nothing, since a sound mass is too until its
-  // centering is over. Up to five from a stop are let off, unless the mass has failed before.
+  // It takes two ignored moves. Being off center counts for nothing, since a sound mass is too
+  // until it's centered. Up to five from a stop are let off, unless the mass has failed before.
   claim every i in 0..3 {
-    (strikes, on_stop) = (@checks[i].strikes, @checks[i].strikes_on_stop)
-    result[i] == (strikes >= 2 and (strikes - on_stop >= 2 or strikes > 5 or failed_before[i]))
+    (ignored, on_stop) = (@checks[i].ignored_moves, @checks[i].ignored_on_stop)
+    result[i] == (ignored >= 2 and (ignored - on_stop >= 2 or ignored > 5 or failed_before[i]))
   }
 
   triples.map([0, 1, 2], i => @checks[i].has_failed_when_cut_short(failed_before[i]))

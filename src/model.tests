@@ -1,4 +1,4 @@
-// A slow, plain version of a survey, from its ticket's words. It shares no code with the program.
+// A slow, plain version of a survey, as README.md describes it. It shares no code with the program.
 import math { pi }
 import ./station { Sample }
 

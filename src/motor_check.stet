@@ -12,30 +12,33 @@ const most_lost_steps = 30
 const ignored_millivolts_per_step = 1
 const followed_millivolts_per_step = 2
 
-// A move that's ignored is a strike, and one that's followed takes a strike away. That can earn
-// only one in advance, since a screw that has turned well may then come to its end.
-const fewest_strikes = -1
+// A move that's followed cancels one that was ignored. It can cancel only one in advance, since a
+// screw that has turned well may then come to its end.
+const fewest_ignored_moves = -1
 
-// A move or two can't always tell a sound motor from a jammed one. But a centering that's cut short
-// has no more to go on.
-const failing_strikes = 3
-const failing_strikes_when_cut_short = 2
+// It takes this many ignored moves to fail a motor, since one or two can't always tell a sound one
+// from a jammed one. But a centering that's cut short has no more to go on.
+const moves_to_fail = 3
+const moves_to_fail_when_cut_short = 2
 
 // A sound mass that's far beyond its stop seems to ignore its motor too. But this many moves from a
 // stop would run its screw from end to end.
-const strikes_from_end_to_end = 6
+const moves_from_end_to_end = 6
 
 // A forecast that was made in calm, and the number of the sample that followed it.
 type Sighting { forecast: Forecast, now: Size }
 
 pub type MotorCheck {
   last: Sighting? = none,
-  pub readonly steps: i128 = 0,  // since `last`, with up positive. Shaking can keep adding moves.
-  moves: Size = 0,               // since `last`
-  pub readonly strikes: Int = 0,
-  pub readonly strikes_on_stop: Size = 0,  // those for moves that began on a stop
+
+  // These are since `last`, and shaking can keep adding to them.
+  pub readonly steps: i128 = 0,  // with up positive
+  moves: Size = 0,
+
+  pub readonly ignored_moves: Int = 0,     // less those that were canceled
+  pub readonly ignored_on_stop: Size = 0,  // those of them that began on a stop
 }
-  claim @strikes >= -1
+  claim @ignored_moves >= -1
   claim -1500 * @moves <= @steps <= 1500 * @moves
 
 pub fn MotorCheck.new() -> MotorCheck { MotorCheck {} }
@@ -78,24 +81,26 @@ pub spec fn MotorCheck.is_ignored(self, forecast: Forecast, now: Size) -> Bool {
 pub fn MotorCheck.observe(edit self, forecast: Forecast, now: Size) {
   claim @last == Sighting { forecast, now } and @moves == 0
   claim if (old self).is_ignored(forecast, now) {
-    @strikes == old @strikes + 1
+    @ignored_moves == old @ignored_moves + 1
   } else {
-    old @strikes - 1 <= @strikes <= old @strikes
+    old @ignored_moves - 1 <= @ignored_moves <= old @ignored_moves
   }
 
-  claim (@strikes_on_stop > old @strikes_on_stop)
-    == (@strikes > old @strikes and (old @last) is some(earlier) and earlier.forecast.touched_stop)
+  claim (@ignored_on_stop > old @ignored_on_stop)
+    == (@ignored_moves > old @ignored_moves
+      and (old @last) is some(earlier)
+      and earlier.forecast.touched_stop)
 
   sighting = Sighting { forecast, now }
   steps = @steps.abs()
   if @last is some(last) and steps > @moves * most_lost_steps {
     millivolts = off_course(last, sighting)
     if millivolts <= steps * ignored_millivolts_per_step {
-      @strikes += 1
-      if last.forecast.touched_stop { @strikes_on_stop += 1 }
+      @ignored_moves += 1
+      if last.forecast.touched_stop { @ignored_on_stop += 1 }
     } else if millivolts > steps * followed_millivolts_per_step {
-      @strikes = max(@strikes - 1, fewest_strikes)
-      @strikes_on_stop = max(@strikes_on_stop - 1, 0)
+      @ignored_moves = max(@ignored_moves - 1, fewest_ignored_moves)
+      @ignored_on_stop = max(@ignored_on_stop - 1, 0)
     }
   }
 
@@ -105,12 +110,13 @@ pub fn MotorCheck.observe(edit self, forecast: Forecast, now: Size) {
 }
 
 // These two are for a centering that has had all its rounds.
-pub fn MotorCheck.has_failed(self) -> Bool { @strikes >= failing_strikes }
+pub fn MotorCheck.has_failed(self) -> Bool { @ignored_moves >= moves_to_fail }
 
-pub fn MotorCheck.is_in_doubt(self) -> Bool { 0 < @strikes < failing_strikes }
+pub fn MotorCheck.is_in_doubt(self) -> Bool { 0 < @ignored_moves < moves_to_fail }
 
 // Unless it has failed before, this takes more than a stop could explain.
 pub fn MotorCheck.has_failed_when_cut_short(self, failed_before: Bool) -> Bool {
-  excused = if failed_before { 0 } else { @strikes_on_stop }
-  @strikes >= strikes_from_end_to_end or @strikes - excused >= failing_strikes_when_cut_short
+  excused = if failed_before { 0 } else { @ignored_on_stop }
+  @ignored_moves >= moves_from_end_to_end
+    or @ignored_moves - excused >= moves_to_fail_when_cut_short
 }

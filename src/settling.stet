@@ -5,36 +5,36 @@ import ./triples
 
 // The pendulum's own swing has to die down first, so that only the creep is left.
 const swing_samples = 3 * samples_per_second
-const window_samples = 2 * samples_per_second
+const average_samples = 2 * samples_per_second
 
 // A mass's mean position over some samples.
-pub data Window { mean: Millivolts, touched_stop: Bool = false }
+pub data Average { mean: Millivolts, touched_stop: Bool = false }
 
 pub data Forecast {
   current: Millivolts,
   settled: Millivolts,         // at a stop, if the mass would go beyond it
-  pace: Int,                   // the millivolts that it went from the first window to the third
+  pace: Int,                   // the millivolts that it went from the first average to the third
   touched_stop: Bool = false,  // A mass that bounces between its stops only seems centered.
 }
 
 // The millivolts that the mass would go in `samples`, if it kept its pace.
 pub fn Forecast.travel_in(self, samples: Int) -> i128 {
-  i128(@pace) * samples / (2 * window_samples)
+  i128(@pace) * samples / (2 * average_samples)
 }
 
-// Creep is exponential, so each change from one window to the next is the same fraction of the one
-// before, and what's left is the sum of a geometric series (Aitken's extrapolation).
-pub fn predict(windows: [Window; 3]) -> Forecast {
-  current = windows[2].mean
-  pace = current - windows[0].mean
+// Creep is exponential, so each change from one average to the next is the same fraction of
+// the one before, and what's left is the sum of a geometric series (Aitken's extrapolation).
+pub fn predict(averages: [Average; 3]) -> Forecast {
+  current = averages[2].mean
+  pace = current - averages[0].mean
 
   // A stop cuts the curve off. This is still on the right side, which is all that a bracket needs.
-  if windows.any(window => window.touched_stop) {
+  if averages.any(found => found.touched_stop) {
     return Forecast { current, settled: current, pace, touched_stop: true }
   }
 
-  first_change = windows[1].mean - windows[0].mean
-  change = current - windows[1].mean
+  first_change = averages[1].mean - averages[0].mean
+  change = current - averages[1].mean
   slowing = (first_change - change) * change.sign()
 
   // With the datasheet's time constants, what's left is 2 to 3.6 times the last change. Holding it
@@ -47,8 +47,8 @@ pub fn predict(windows: [Window; 3]) -> Forecast {
 
 // Listens for `samples`, and returns each mass's mean position. Like `forecast`, it stops for a
 // complete survey.
-pub fn average(edit station: Station, samples: Size) -> [Window; 3]? {
-  require 0 < samples <= window_samples
+pub fn average(edit station: Station, samples: Size) -> [Average; 3]? {
+  require 0 < samples <= average_samples
   claim result is none or station.listened().size == (old station).listened().size + samples
   claim result is none or station.now == (old station).now + samples
   claim (result is none) == station.has_surveyed_enough()
@@ -72,7 +72,7 @@ pub fn average(edit station: Station, samples: Size) -> [Window; 3]? {
     if station.has_surveyed_enough() { return none }
   }
 
-  triples.map([0, 1, 2], i => Window { mean: sums[i] / samples, touched_stop: touched_stop[i] })
+  triples.map([0, 1, 2], i => Average { mean: sums[i] / samples, touched_stop: touched_stop[i] })
 }
 
 // Watches the masses for 9 seconds. If a sample completes a survey, it stops there and returns
@@ -97,8 +97,8 @@ pub fn forecast(edit station: Station) -> [Forecast; 3]? {
     if station.has_surveyed_enough() { return none }
   }
 
-  first = try average(edit station, window_samples)
-  second = try average(edit station, window_samples)
-  third = try average(edit station, window_samples)
+  first = try average(edit station, average_samples)
+  second = try average(edit station, average_samples)
+  third = try average(edit station, average_samples)
   triples.map([0, 1, 2], i => predict([first[i], second[i], third[i]]))
 }

@@ -5,7 +5,7 @@ import ./simulator/site { Conditions, Site }
 import ./station { Recorder }
 
 fn settles_at(first: Millivolts, second: Millivolts, third: Millivolts) -> Int {
-  predict(triples.map([first, second, third], mean => Window { mean })).settled
+  predict(triples.map([first, second, third], mean => Average { mean })).settled
 }
 
 test settles_at {
@@ -20,12 +20,12 @@ test settles_at {
 }
 
 test "a mass that touched its stop isn't extrapolated" {
-  windows = [
-    Window { mean: 9900, touched_stop: true },
-    Window { mean: 8000 },
-    Window { mean: 7000 },
+  averages = [
+    Average { mean: 9900, touched_stop: true },
+    Average { mean: 8000 },
+    Average { mean: 7000 },
   ]
-  expect predict(windows)
+  expect predict(averages)
     == Forecast { current: 7000, settled: 7000, pace: -2900, touched_stop: true }
 }
 
