@@ -13,7 +13,18 @@ const arrived_millivolts = 500
 // A sound motor needs about four. This many can run a screw from end to end.
 const most_rounds = 14
 
-pub type Outcome = centered([Millivolts; 3]) | stuck(named: Masses, in_doubt: Masses)
+// How a centering ended. The `named` masses are those that it gave up on.
+pub type Outcome =
+  | centered([Millivolts; 3])
+  | failed(named: Masses, in_doubt: Masses)
+  | cut_short(named: Masses)  // The recording ended first. It may name none.
+
+pub fn Outcome.named(self) -> Masses {
+  match self {
+    :centered(_) => [false; 3]
+    :failed(masses, _) | :cut_short(masses) => masses
+  }
+}
 
 // The steps are for each motor, with up positive.
 pub type Plan = turn([Steps; 3]) | finish(Outcome)
@@ -50,7 +61,7 @@ spec fn any_has_failed(checks: [MotorCheck; 3]) -> Bool {
 }
 
 fn Centering.give_up_on(self, masses: Masses) -> Outcome {
-  :stuck(masses, triples.map([0, 1, 2], i => @checks[i].is_in_doubt() and not masses[i]))
+  :failed(masses, triples.map([0, 1, 2], i => @checks[i].is_in_doubt() and not masses[i]))
 }
 
 // A round in which the ground shook isn't held against the motors.
@@ -63,7 +74,7 @@ pub fn Centering.plan(edit self, forecasts: [Forecast; 3], now: Size, is_shaking
 
   // A failure always names a mass, and the team waits no more than 14 calm rounds for the verdict.
   // The count starts again only if the ground has shaken and no motor has failed.
-  claim if result is :finish(:stuck(masses, _)) { masses.has(true) }
+  claim if result is :finish(:failed(masses, _)) { masses.has(true) }
   claim if result is :turn(_) {
     (counted, was_shaken) = (old @rounds + Int(not is_shaking), old @is_shaken or is_shaking)
     if counted < 14 {
@@ -75,7 +86,7 @@ pub fn Centering.plan(edit self, forecasts: [Forecast; 3], now: Size, is_shaking
 
   // A sound motor can seem to ignore a move or two. So where shaking or another motor may be the
   // cause, it takes three ignored moves to name a mass. One that's centered always takes three.
-  claim if result is :finish(:stuck(masses, _)) {
+  claim if result is :finish(:failed(masses, _)) {
     has_other_cause = old @is_shaken or is_shaking or any_has_failed(@checks)
     every i in 0..3 {
       if masses[i] and (has_other_cause or is_centered(forecasts[i])) {
@@ -99,7 +110,7 @@ pub fn Centering.plan(edit self, forecasts: [Forecast; 3], now: Size, is_shaking
 
   // If any motor has failed, it names just those that have. Otherwise it names just the masses
   // that are off center.
-  claim if result is :finish(:stuck(masses, _)) {
+  claim if result is :finish(:failed(masses, _)) {
     every i in 0..3 {
       masses[i]
         == if any_has_failed(@checks) {
@@ -111,7 +122,7 @@ pub fn Centering.plan(edit self, forecasts: [Forecast; 3], now: Size, is_shaking
   }
 
   // No ignored move goes unmentioned, and nothing else puts a motor in doubt.
-  claim if result is :finish(:stuck(masses, in_doubt)) {
+  claim if result is :finish(:failed(masses, in_doubt)) {
     every i in 0..3 {
       in_doubt[i] == (@checks[i].ignored_moves > 0 and not masses[i])
     }
@@ -192,9 +203,10 @@ pub fn center_at_once(edit station: Station, deadline: Size) -> Outcome? {
   claim (result is some(:centered(_)))
     == (last settling.forecast returned some(forecasts) and all_centered(forecasts))
 
-  claim given_up_on() == if result is some(:stuck(masses, _)) { in_order(masses) } else { [] }
-  claim left_in_doubt() == if result is some(:stuck(_, in_doubt)) { in_order(in_doubt) } else { [] }
-  claim if result is some(:stuck(_, _)) { given_up_on().size > 0 }
+  claim given_up_on() == if result is some(:failed(masses, _)) { in_order(masses) } else { [] }
+  claim left_in_doubt()
+    == if result is some(:failed(_, in_doubt)) { in_order(in_doubt) } else { [] }
+  claim if result is some(:failed(_, _)) { given_up_on().size > 0 }
 
   claim before Centering.plan(_, forecasts, now, is_shaking) {
     is_latest(forecasts, now, is_shaking)
@@ -222,7 +234,7 @@ pub fn center_at_once(edit station: Station, deadline: Size) -> Outcome? {
 // The masses that each failed centering so far has given up on, once each and in order. Only the
 // last can have been cut short.
 pub spec fn given_up_on() -> [Axis] {
-  Centering.plan.calls.flat_map(call => if call.result is some(:finish(:stuck(masses, _))) {
+  Centering.plan.calls.flat_map(call => if call.result is some(:finish(:failed(masses, _))) {
     in_order(masses)
   } else {
     []
@@ -245,7 +257,7 @@ pub spec fn named() -> [Axis] {
 
 // The masses whose motors each failed centering so far has left in doubt, once each and in order.
 pub spec fn left_in_doubt() -> [Axis] {
-  Centering.plan.calls.flat_map(call => if call.result is some(:finish(:stuck(_, in_doubt))) {
+  Centering.plan.calls.flat_map(call => if call.result is some(:finish(:failed(_, in_doubt))) {
     in_order(in_doubt)
   } else {
     []
@@ -263,35 +275,34 @@ pub spec fn were_named(masses: Masses) -> Bool {
 }
 
 pub fn report(now: Size, outcome: Outcome) {
-  claim named() == if outcome is :stuck(masses, _) { in_order(masses) } else { [] }
-  claim if outcome is :stuck(masses, _) { were_named(masses) }
-  claim doubted() == if outcome is :stuck(_, in_doubt) { in_order(in_doubt) } else { [] }
+  claim named() == in_order(outcome.named())
+  claim were_named(outcome.named())
+  claim doubted() == if outcome is :failed(_, in_doubt) { in_order(in_doubt) } else { [] }
   claim before Journal.note(_, event) {
     if event is :not_centered(_) { doubted() == [] }
   }
 
-  claim Journal.note.calls.count(call => call.args.event is :drifted(_)) == 0
+  claim Journal.note.calls.count(call => call.args.event is :recentering(_)) == 0
   claim Journal.note.calls.count(call => call.args.event is :centered(_) | :cut_short)
-    == Int(outcome is :centered(_))
+    == Int(outcome is not :failed(_, _))
   claim before Journal.note(_, event) {
     event is :not_centered(_) | :in_doubt(_)
       or (event is :centered(_) and outcome is :centered(_) and Journal.note never called)
+      or (event is :cut_short and outcome is :cut_short(_) and Journal.note never called)
   }
 
-  match outcome {
-    :centered(positions) => Journal.note(now, :centered(positions))
-    :stuck(masses, in_doubt) => {
-      for axis in axes_of(masses) {
-        invariant doubted() == []
+  if outcome is :centered(positions) { Journal.note(now, :centered(positions)) }
+  if outcome is :cut_short(_) { Journal.note(now, :cut_short) }
+  for axis in axes_of(outcome.named()) {
+    invariant doubted() == []
 
-        Journal.note(now, :not_centered(axis))
-      }
+    Journal.note(now, :not_centered(axis))
+  }
 
-      for done, axis in axes_of(in_doubt) {
-        invariant named() == in_order(masses) and doubted() == in_order(in_doubt)[..done]
+  :failed(masses, in_doubt) = outcome else return
+  for done, axis in axes_of(in_doubt) {
+    invariant named() == in_order(masses) and doubted() == in_order(in_doubt)[..done]
 
-        Journal.note(now, :in_doubt(axis))
-      }
-    }
+    Journal.note(now, :in_doubt(axis))
   }
 }

@@ -55,6 +55,6 @@ test "it gives up on a jammed motor, and on a center that's out of reach" {
   ]
   with Instrument = Site.with_builds(Conditions { faults: [(Axis.u, :jammed_motor)] }, builds) {
     var station = unlocked()
-    expect center(edit station) == :stuck([true, false, true], in_doubt: [false; 3])
+    expect center(edit station) == :failed([true, false, true], in_doubt: [false; 3])
   }
 }

@@ -14,7 +14,7 @@ pub type Event =
   | testing_again
   | too_shaky
   | recording
-  | drifted([Millivolts; 3])  // A routine centering begins from there, for drift or on request.
+  | recentering([Millivolts; 3])  // A routine centering begins from there.
   | postponed
   | cut_short
   | surveyed(Tally)
@@ -69,7 +69,7 @@ fn Event.text(self) -> Text {
     :testing_again => "the test pulse didn't pass, and will be repeated in calm"
     :too_shaky => "FAULT: the ground shook too much to finish the setup"
     :recording => "setup is finished, recording"
-    :drifted([u, v, w]) => "routine centering, from U {u} mV, V {v} mV, W {w} mV"
+    :recentering([u, v, w]) => "routine centering, from U {u} mV, V {v} mV, W {w} mV"
     :postponed => "routine centering is postponed while the ground shakes"
     :cut_short => "routine centering was cut short by the end of the recording"
     :surveyed(tally) => describe_survey(tally)

@@ -29,9 +29,9 @@ fn is_asked_for(center_at: [Duration], served_until: Size, now: Size) -> Bool {
 
 // How many centerings the journal has begun, less those that were centered, failed or cut short.
 spec fn unended() -> Int {
-  Journal.note.calls.count(call => call.args.event is :drifted(_))
+  Journal.note.calls.count(call => call.args.event is :recentering(_))
     - Journal.note.calls.count(call => call.args.event is :centered(_) | :cut_short)
-    - Centering.plan.calls.count(call => call.result is some(:finish(:stuck(_, _))))
+    - Centering.plan.calls.count(call => call.result is some(:finish(:failed(_, _))))
 }
 
 spec fn is_end_of_check(now: Int) -> Bool {
@@ -90,14 +90,14 @@ pub fn record(edit station: Station, samples: Size, center_at: [Duration] = []) 
   // Every centering that begins gets exactly one ending, before the next one begins.
   claim unended() == 0
   claim before Journal.note(_, event) {
-    (if event is :drifted(_) { unended() == 0 })
+    (if event is :recentering(_) { unended() == 0 })
       and (if event is :centered(_) | :cut_short { unended() == 1 })
   }
 
   // Only drift or a waiting time begins a centering, so no time begins one early or begins two.
   // Without one, no motor runs and nothing is said to be postponed.
   claim before Journal.note(now, event) {
-    if event is :drifted(_) or (event is :postponed and unended() == 0) {
+    if event is :recentering(_) or (event is :postponed and unended() == 0) {
       is_end_of_check(now)
         and (is_drift_due(now) or is_time_waiting(center_at, (old station).now, now))
     }
@@ -168,7 +168,7 @@ pub fn record(edit station: Station, samples: Size, center_at: [Duration] = []) 
     is_held_back = station.is_filling_last_window()
     if under_way is none {
       if is_held_back { continue }
-      Journal.note(station.now, :drifted(triples.map(forecasts, f => f.current)))
+      Journal.note(station.now, :recentering(triples.map(forecasts, f => f.current)))
     }
 
     var current = under_way else Centering.new()
@@ -183,7 +183,7 @@ pub fn record(edit station: Station, samples: Size, center_at: [Duration] = []) 
         under_way = none
         served_until = station.now
         centering.report(station.now, outcome)
-        if outcome is :stuck(masses, _) {
+        if outcome is :failed(masses, _) {
           failed = triples.map([0, 1, 2], i => failed[i] or masses[i])
           rest_until = station.now + rest_after_failure
         }
@@ -198,8 +198,7 @@ pub fn record(edit station: Station, samples: Size, center_at: [Duration] = []) 
   }
 
   unfinished = under_way else return not failed.has(true)
-  Journal.note(station.now, :cut_short)
   given_up = unfinished.cut_short(failed_before: failed)
-  centering.report(station.now, :stuck(given_up, in_doubt: [false; 3]))
+  centering.report(station.now, :cut_short(given_up))
   not failed.has(true) and not given_up.has(true)
 }

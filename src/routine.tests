@@ -38,7 +38,7 @@ fn record_for(length: Duration, center_at: [Duration] = []) -> Bool {
 
 test "a mass that drifts is centered again" with Instrument = drifting() {
   expect record_for(12m)
-  [:drifted(before), :centered(after)] = Journal.events()[..] else panic("other events")
+  [:recentering(before), :centered(after)] = Journal.events()[..] else panic("other events")
   expect 2000 < before[0] < 2050 and after[0].abs() <= 200
   expect 48_000 < Instrument.starts[0] < 58_000
 }
@@ -51,14 +51,14 @@ test "any mass is centered again, whichever way it drifts" {
     expect record_for(12m)
   }
 
-  [:drifted(before), :centered(after)] = Journal.events()[..] else panic("other events")
+  [:recentering(before), :centered(after)] = Journal.events()[..] else panic("other events")
   expect 2000 < before[i].abs() < 2050 and after[i].abs() <= 200
 }
 
 test "centering is postponed until the shaking is over"
     with Instrument = drifting([Shake { start: 7m, length: 4m, strength: 30.0 }]) {
   expect record_for(13m)
-  expect Journal.events()[..] is [:postponed, :drifted(_), :centered(_)]
+  expect Journal.events()[..] is [:postponed, :recentering(_), :centered(_)]
   expect 67_000 < Instrument.starts[0] < 68_500
 }
 
@@ -87,7 +87,7 @@ test "a centering that's under way pauses for shaking" {
   with Instrument =
       drifting([Shake { start: 10ms * (first_start + 100), length: 1m, strength: 30.0 }]) {
     expect record_for(13m)
-    expect Journal.events()[..] is [:drifted(_), :postponed, :centered(_)]
+    expect Journal.events()[..] is [:recentering(_), :postponed, :centered(_)]
     expect Instrument.starts[0] == first_start and Instrument.starts[1] > first_start + 7100
   }
 }
@@ -127,7 +127,8 @@ test "the recording ends on time, even while it's centering or waiting to" {
 test "a jammed motor is reported, and left for half an hour while the recording goes on"
     with Instrument = drifting(faults: [(:u, :jammed_motor)]) {
   expect not record_for(48m)
-  expect Journal.events()[..] is [:drifted(_), :not_centered(:u), :drifted(_), :not_centered(:u)]
+  expect Journal.events()[..]
+    is [:recentering(_), :not_centered(:u), :recentering(_), :not_centered(:u)]
   expect 180_000 <= Journal.entries[2].0 - Journal.entries[1].0 < 181_000
 }
 
@@ -152,7 +153,8 @@ fn beyond_its_stop(volts: Int, millivolts_per_step: Int, faults: List<(Axis, Fau
 test "a sound mass that's still on its stop after two moves isn't named when the recording ends"
     with Instrument = beyond_its_stop(42, 11) {
   expect record_for(85s)
-  expect Journal.events().filter(event => event is not :postponed)[..] is [:drifted(_), :cut_short]
+  expect Journal.events().filter(event => event is not :postponed)[..]
+    is [:recentering(_), :cut_short]
 }
 
 // Each round from a stop takes 23 s.
@@ -209,8 +211,8 @@ test "whenever the recording ends, a centering has one ending, and no sound mass
 
   // Only U drifts, so the other motors are never tried.
   match Journal.events().filter(event => event is not :postponed)[..] {
-    [] | [:drifted(_), :centered(_) | :cut_short] => expect is_sound
-    [:drifted(_), :not_centered(:u)] | [:drifted(_), :cut_short, :not_centered(:u)] =>
+    [] | [:recentering(_), :centered(_) | :cut_short] => expect is_sound
+    [:recentering(_), :not_centered(:u)] | [:recentering(_), :cut_short, :not_centered(:u)] =>
       expect jammed[0] and not is_sound
     else => panic("the journal has other events")
   }
@@ -274,7 +276,8 @@ test "a paused centering makes no move in the last window, and its motor isn't b
     expect Instrument.starts.size == 1 and Instrument.now > 36_000
   }
 
-  expect Journal.events().filter(event => event is not :postponed)[..] is [:drifted(_), :cut_short]
+  expect Journal.events().filter(event => event is not :postponed)[..]
+    is [:recentering(_), :cut_short]
 }
 
 test "a paused centering that needs no further move is centered in the last window" {
@@ -290,14 +293,14 @@ test "a paused centering that needs no further move is centered in the last wind
     expect Instrument.starts == starts
   }
 
-  expect Journal.events()[..] is [:drifted(_), :postponed, :centered(_)]
+  expect Journal.events()[..] is [:recentering(_), :postponed, :centered(_)]
 }
 
 // The jolt throws the masses against their stops, and the mark for that outlasts the shaking.
 test "once the last window is spoiled, centering goes on as usual"
     with Instrument = off_center([Shake { start: 130s, length: 1s, strength: 1e5 }]) {
   expect survey_for(10, head_start: 9 * 2048, rest: 11_000)
-  expect Journal.events()[..] is [:postponed, :drifted(_), :centered(_)]
+  expect Journal.events()[..] is [:postponed, :recentering(_), :centered(_)]
   expect Recorder.samples[Instrument.starts[0] - 1].marks == Marks { clipped: true }
 }
 
@@ -309,7 +312,7 @@ fn steady(shakes: List<Shake> = []) -> Watched {
 
 // The number of the sample that followed each "routine centering" line.
 fn beginnings() -> List<Size> {
-  Journal.entries.filter(entry => entry.1 is :drifted(_)).map(entry => entry.0)
+  Journal.entries.filter(entry => entry.1 is :recentering(_)).map(entry => entry.0)
 }
 
 test "a time is served by the first check that ends at or after it, outside the last 24 s"
@@ -332,7 +335,7 @@ test "masses that are centered already get both lines at once, and the rows don'
   var plain = Tape {}
   with Instrument = steady(), Recorder = edit plain { expect record_for(4m) }
   with Instrument = steady() { expect record_for(4m, [3m]) }
-  expect Journal.entries[..] is [(18_301, :drifted(_)), (18_301, :centered(_))]
+  expect Journal.entries[..] is [(18_301, :recentering(_)), (18_301, :centered(_))]
   expect Recorder.samples == plain.samples
 }
 
@@ -352,7 +355,7 @@ test "a centering serves every time up to its end, whether it succeeds or fails"
 test "a time waits for calm, and one centering serves all that came meanwhile"
     with Instrument = drifting([Shake { start: 2m, length: 2m, strength: 30.0 }]) {
   expect record_for(6m, [150s, 200s])
-  expect Journal.events()[..] is [:postponed, :drifted(_), :centered(_)]
+  expect Journal.events()[..] is [:postponed, :recentering(_), :centered(_)]
   expect 25_000 < Instrument.starts[0] < 26_500
 }
 
@@ -373,7 +376,7 @@ test "a time starts a centering in the half hour after a failure, and that can b
 
 test "drift still starts a centering after the team's" with Instrument = drifting() {
   expect record_for(15m, [2m])
-  [:drifted(asked), :centered(_), :drifted(later), :centered(_)] =
+  [:recentering(asked), :centered(_), :recentering(later), :centered(_)] =
     Journal.events()[..] else panic("other events")
   expect asked[0] < 1000 and 2000 < later[0] < 2050
 }
@@ -389,5 +392,5 @@ test "a survey's last window holds a time back, unless it's spoiled" {
     expect survey_for(10, head_start: 9 * 2048, rest: 11_000, center_at: [2m])
   }
 
-  expect Journal.events()[..] is [:postponed, :drifted(_), :centered(_)]
+  expect Journal.events()[..] is [:postponed, :recentering(_), :centered(_)]
 }

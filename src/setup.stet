@@ -91,7 +91,7 @@ pub fn run(edit station: Station) -> Bool {
 
     outcome = centering.center_at_once(edit station, deadline) else break
     centering.report(station.now, outcome)
-    if outcome is :stuck(_, _) { return false }
+    if outcome is not :centered(_) { return false }
 
     responses = pulse.measure(edit station)
     is_good = responses.all(found => found.verdict() is :good)

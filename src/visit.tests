@@ -320,7 +320,7 @@ test "a survey is the plain visit until its last window, which no move spoils" (
     _ = run(120_000)
   }
 
-  due = Journal.entries.first_where(entry => entry.1 is :drifted(_) | :postponed)?.0 else 0
+  due = Journal.entries.first_where(entry => entry.1 is :recentering(_) | :postponed)?.0 else 0
   plain_starts = model.window_starts(plain.samples)
   wanted = max(10, plain_starts.count(start => start < due) + rng.below(2))
   Journal.entries.clear()
@@ -422,7 +422,7 @@ test "nothing changes before the earliest time, and none starts a centering earl
   var unserved = copy center_at
   for (now, event) in Journal.entries {
     match event {
-      :drifted(from) => {
+      :recentering(from) => {
         expect from.any(position => position.abs() > 2000)
           or unserved.any(time => time <= 10ms * now)
         expect not Recorder.samples[now - 1].marks.shaking
@@ -485,7 +485,7 @@ test "a sample with no motor or pulse mark is what an untouched twin recorded" (
   shakes = [Shake { start: 1s * rng.below(900), length: 1m, strength: 40.0 }]
   conditions = Conditions { seed, warming_degrees: 40.0, shakes }
   with Instrument = Site.with_builds(conditions, builds) { expect run(90_000).outcome == :sound }
-  expect Journal.events().any(event => event is :drifted(_))
+  expect Journal.events().any(event => event is :recentering(_))
 
   var twin = Site.with_builds(conditions, triples.map(builds, build => Build {
     ..build,
