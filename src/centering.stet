@@ -1,30 +1,17 @@
 // Centers the three masses side by side, so that it takes no longer than centering one.
-import ./instrument { Axis, Instrument, Masses, Millivolts, Step, axes_of, in_order }
-import ./journal { Journal }
+import ./instrument { Instrument, Masses, Step }
 import ./motor_check { MotorCheck }
 import ./search { Search, Steps }
 import ./settling { Forecast }
 import ./station { Station }
 import ./triples
+import ./verdict { Outcome }
 
 // A forecast from further away than this is checked by another.
 const arrived_millivolts = 500
 
 // A sound motor needs about four. This many can run a screw from end to end.
 const most_rounds = 14
-
-// How a centering ended. The `named` masses are those that it gave up on.
-pub type Outcome =
-  | centered([Millivolts; 3])
-  | failed(named: Masses, in_doubt: Masses)
-  | cut_short(named: Masses)  // The recording ended first. It may name none.
-
-pub fn Outcome.named(self) -> Masses {
-  match self {
-    :centered(_) => [false; 3]
-    :failed(masses, _) | :cut_short(masses) => masses
-  }
-}
 
 // The steps are for each motor, with up positive.
 pub type Plan = turn([Steps; 3]) | finish(Outcome)
@@ -72,26 +59,31 @@ pub fn Centering.plan(edit self, forecasts: [Forecast; 3], now: Size, is_shaking
     every i in 0..3 { positions[i] == forecasts[i].settled }
   }
 
-  // A failure always names a mass, and the team waits no more than 14 calm rounds for the verdict.
-  // The count starts again only if the ground has shaken and no motor has failed.
-  claim if result is :finish(:failed(masses, _)) { masses.has(true) }
+  // A failure always names a mass. If any motor has failed, it names just those that have, and
+  // otherwise just the masses that are off center. Any other ignored move puts its motor in doubt.
+  claim result is not :finish(:cut_short(_))
+  claim if result is :finish(:failed(named, in_doubt)) {
+    named.has(true) and every i in 0..3 {
+      ignored = @checks[i].ignored_moves
+      named[i]
+          == (if any_has_failed(@checks) { ignored >= 3 } else { not is_centered(forecasts[i]) })
+        and in_doubt[i] == (ignored > 0 and not named[i])
+    }
+  }
+
+  // Shaking may be why a mass is off center, so after that it fails only if a motor has.
+  claim if result is :finish(:failed(_, _)) and (old @is_shaken or is_shaking) {
+    any_has_failed(@checks)
+  }
+
+  // The team waits no more than 14 calm rounds for the verdict. The count starts again only if the
+  // ground has shaken and no motor has failed.
   claim if result is :turn(_) {
     (counted, was_shaken) = (old @rounds + Int(not is_shaking), old @is_shaken or is_shaking)
     if counted < 14 {
       @rounds == counted and @is_shaken == was_shaken
     } else {
       was_shaken and not any_has_failed(@checks) and @rounds == 0 and not @is_shaken
-    }
-  }
-
-  // A sound motor can seem to ignore a move or two. So where shaking or another motor may be the
-  // cause, it takes three ignored moves to name a mass. One that's centered always takes three.
-  claim if result is :finish(:failed(masses, _)) {
-    has_other_cause = old @is_shaken or is_shaking or any_has_failed(@checks)
-    every i in 0..3 {
-      if masses[i] and (has_other_cause or is_centered(forecasts[i])) {
-        @checks[i].ignored_moves >= 3
-      }
     }
   }
 
@@ -105,26 +97,6 @@ pub fn Centering.plan(edit self, forecasts: [Forecast; 3], now: Size, is_shaking
   claim if result is :turn(asked) {
     every i in 0..3 {
       @checks[i].steps == asked[i] + if is_shaking { old @checks[i].steps } else { 0 }
-    }
-  }
-
-  // If any motor has failed, it names just those that have. Otherwise it names just the masses
-  // that are off center.
-  claim if result is :finish(:failed(masses, _)) {
-    every i in 0..3 {
-      masses[i]
-        == if any_has_failed(@checks) {
-          @checks[i].ignored_moves >= 3
-        } else {
-          not is_centered(forecasts[i])
-        }
-    }
-  }
-
-  // No ignored move goes unmentioned, and nothing else puts a motor in doubt.
-  claim if result is :finish(:failed(masses, in_doubt)) {
-    every i in 0..3 {
-      in_doubt[i] == (@checks[i].ignored_moves > 0 and not masses[i])
     }
   }
 
@@ -154,17 +126,16 @@ pub fn Centering.plan(edit self, forecasts: [Forecast; 3], now: Size, is_shaking
   :turn(steps)
 }
 
-// The verdict on a centering that can't go on. Returns the masses that it gives up on, if any.
-// `failed_before` has those that an earlier centering gave up on.
-pub fn Centering.cut_short(self, failed_before: Masses) -> Masses {
+// Ends a centering that can't go on. `failed_before` has the masses that earlier ones named.
+pub fn Centering.cut_short(self, failed_before: Masses) -> Outcome {
   // It takes two ignored moves. Being off center counts for nothing, since a sound mass is too
   // until it's centered. Up to five from a stop are let off, unless the mass has failed before.
-  claim every i in 0..3 {
+  claim result is :cut_short(named) and every i in 0..3 {
     (ignored, on_stop) = (@checks[i].ignored_moves, @checks[i].ignored_on_stop)
-    result[i] == (ignored >= 2 and (ignored - on_stop >= 2 or ignored > 5 or failed_before[i]))
+    named[i] == (ignored >= 2 and (ignored - on_stop >= 2 or ignored > 5 or failed_before[i]))
   }
 
-  triples.map([0, 1, 2], i => @checks[i].has_failed_when_cut_short(failed_before[i]))
+  :cut_short(triples.map([0, 1, 2], i => @checks[i].has_failed_when_cut_short(failed_before[i])))
 }
 
 fn step_after(done: Int, steps: Steps) -> Step {
@@ -203,10 +174,8 @@ pub fn center_at_once(edit station: Station, deadline: Size) -> Outcome? {
   claim (result is some(:centered(_)))
     == (last settling.forecast returned some(forecasts) and all_centered(forecasts))
 
-  claim given_up_on() == if result is some(:failed(masses, _)) { in_order(masses) } else { [] }
-  claim left_in_doubt()
-    == if result is some(:failed(_, in_doubt)) { in_order(in_doubt) } else { [] }
-  claim if result is some(:failed(_, _)) { given_up_on().size > 0 }
+  claim verdict.found() == if result is some(outcome) { verdict.mentions_in(outcome) } else { [] }
+  claim result is none | some(:centered(_)) or verdict.has_failure()
 
   claim before Centering.plan(_, forecasts, now, is_shaking) {
     is_latest(forecasts, now, is_shaking)
@@ -228,81 +197,5 @@ pub fn center_at_once(edit station: Station, deadline: Size) -> Outcome? {
       :turn(_) if station.is_shaking() and station.now >= deadline => return none
       :turn(steps) => turn_motors(edit station, steps)
     }
-  }
-}
-
-// The masses that each failed centering so far has given up on, once each and in order. Only the
-// last can have been cut short.
-pub spec fn given_up_on() -> [Axis] {
-  Centering.plan.calls.flat_map(call => if call.result is some(:finish(:failed(masses, _))) {
-    in_order(masses)
-  } else {
-    []
-  })
-    + Centering.cut_short.calls.flat_map(call => if call.result is some(masses) {
-      in_order(masses)
-    } else {
-      []
-    })
-}
-
-// The masses that the journal has said couldn't be centered.
-pub spec fn named() -> [Axis] {
-  Journal.note.calls.flat_map(call => if call.args.event is :not_centered(axis) {
-    [axis]
-  } else {
-    []
-  })
-}
-
-// The masses whose motors each failed centering so far has left in doubt, once each and in order.
-pub spec fn left_in_doubt() -> [Axis] {
-  Centering.plan.calls.flat_map(call => if call.result is some(:finish(:failed(_, in_doubt))) {
-    in_order(in_doubt)
-  } else {
-    []
-  })
-}
-
-// The masses whose motors the journal has said are in doubt.
-pub spec fn doubted() -> [Axis] {
-  Journal.note.calls.flat_map(call => if call.args.event is :in_doubt(axis) { [axis] } else { [] })
-}
-
-// The journal has named these masses, and no others.
-pub spec fn were_named(masses: Masses) -> Bool {
-  masses[0] == named().has(:u) and masses[1] == named().has(:v) and masses[2] == named().has(:w)
-}
-
-pub fn report(now: Size, outcome: Outcome) {
-  claim named() == in_order(outcome.named())
-  claim were_named(outcome.named())
-  claim doubted() == if outcome is :failed(_, in_doubt) { in_order(in_doubt) } else { [] }
-  claim before Journal.note(_, event) {
-    if event is :not_centered(_) { doubted() == [] }
-  }
-
-  claim Journal.note.calls.count(call => call.args.event is :recentering(_)) == 0
-  claim Journal.note.calls.count(call => call.args.event is :centered(_) | :cut_short)
-    == Int(outcome is not :failed(_, _))
-  claim before Journal.note(_, event) {
-    event is :not_centered(_) | :in_doubt(_)
-      or (event is :centered(_) and outcome is :centered(_) and Journal.note never called)
-      or (event is :cut_short and outcome is :cut_short(_) and Journal.note never called)
-  }
-
-  if outcome is :centered(positions) { Journal.note(now, :centered(positions)) }
-  if outcome is :cut_short(_) { Journal.note(now, :cut_short) }
-  for axis in axes_of(outcome.named()) {
-    invariant doubted() == []
-
-    Journal.note(now, :not_centered(axis))
-  }
-
-  :failed(masses, in_doubt) = outcome else return
-  for done, axis in axes_of(in_doubt) {
-    invariant named() == in_order(masses) and doubted() == in_order(in_doubt)[..done]
-
-    Journal.note(now, :in_doubt(axis))
   }
 }

@@ -7,6 +7,7 @@ import ./journal { Journal }
 import ./settling { Forecast }
 import ./station { Recorder, Station }
 import ./triples
+import ./verdict
 
 const drift_limit_millivolts = 2000
 
@@ -43,7 +44,7 @@ spec fn is_end_of_check(now: Int) -> Bool {
 spec fn is_time_waiting(center_at: [Duration], start: Int, now: Int) -> Bool {
   any time in center_at {
     start * 10_000 < time.micros() <= now * 10_000
-      and every centering.report(ended, _) returned _ { ended * 10_000 < time.micros() }
+      and every verdict.report(ended, _) returned _ { ended * 10_000 < time.micros() }
   }
 }
 
@@ -51,7 +52,7 @@ spec fn is_time_waiting(center_at: [Duration], start: Int, now: Int) -> Bool {
 spec fn is_drift_due(now: Int) -> Bool {
   last settling.forecast returned some(found)
     and (any i in 0..3 { found[i].current.abs() > 2000 })
-    and every centering.report(ended, outcome) returned _ {
+    and every verdict.report(ended, outcome) returned _ {
       outcome is :centered(_) or now >= ended + 30 * 60 * 100
     }
 }
@@ -82,10 +83,9 @@ pub fn record(edit station: Station, samples: Size, center_at: [Duration] = []) 
   }
 
   // The team is told of every centering that fails, and of no other.
-  claim centering.named() == centering.given_up_on()
-  claim centering.doubted() == centering.left_in_doubt()
-  claim result == (centering.given_up_on().size == 0)
-  claim before Centering.cut_short(_, failed_before) { centering.were_named(failed_before) }
+  claim verdict.told() == verdict.found()
+  claim result == not verdict.has_failure()
+  claim before Centering.cut_short(_, failed_before) { verdict.were_named(failed_before) }
 
   // Every centering that begins gets exactly one ending, before the next one begins.
   claim unended() == 0
@@ -103,7 +103,7 @@ pub fn record(edit station: Station, samples: Size, center_at: [Duration] = []) 
     }
   }
 
-  claim before centering.report(now, _) { is_end_of_check(now) or Centering.cut_short called }
+  claim before verdict.report(now, _) { is_end_of_check(now) or Centering.cut_short called }
   claim before centering.turn_motors(_, _) { unended() == 1 }
 
   // It goes on to another check with a time waiting only if that's being served or is held back.
@@ -126,20 +126,19 @@ pub fn record(edit station: Station, samples: Size, center_at: [Duration] = []) 
   var end = station.now + samples, served_until = station.now
   var under_way: Centering? = none, is_postponed = false, rest_until = 0, failed = [false; 3]
   while end - station.now >= longest_round {
-    invariant centering.named() == centering.given_up_on()
-    invariant centering.doubted() == centering.left_in_doubt()
-    invariant failed.has(true) == (centering.given_up_on().size > 0)
-    invariant centering.were_named(failed)
+    invariant verdict.told() == verdict.found()
+    invariant failed.has(true) == verdict.has_failure()
+    invariant verdict.were_named(failed)
     invariant unended() == Int(under_way is not none)
     invariant (old station).has_surveyed_enough() or not station.has_surveyed_enough()
     invariant (old station).now <= served_until <= station.now
-    invariant every centering.report(ended, outcome) returned _ {
+    invariant every verdict.report(ended, outcome) returned _ {
       ended <= served_until
         and (outcome is :centered(_) or ended + rest_after_failure <= rest_until)
     }
 
     invariant served_until == (old station).now
-      or any centering.report(ended, _) returned _ { ended == served_until }
+      or any verdict.report(ended, _) returned _ { ended == served_until }
     invariant not is_asked_for(center_at, served_until, station.now)
       or under_way is not none
       or station.is_shaking()
@@ -182,7 +181,7 @@ pub fn record(edit station: Station, samples: Size, center_at: [Duration] = []) 
       :finish(outcome) => {
         under_way = none
         served_until = station.now
-        centering.report(station.now, outcome)
+        verdict.report(station.now, outcome)
         if outcome is :failed(masses, _) {
           failed = triples.map([0, 1, 2], i => failed[i] or masses[i])
           rest_until = station.now + rest_after_failure
@@ -198,7 +197,7 @@ pub fn record(edit station: Station, samples: Size, center_at: [Duration] = []) 
   }
 
   unfinished = under_way else return not failed.has(true)
-  given_up = unfinished.cut_short(failed_before: failed)
-  centering.report(station.now, :cut_short(given_up))
-  not failed.has(true) and not given_up.has(true)
+  outcome = unfinished.cut_short(failed_before: failed)
+  verdict.report(station.now, outcome)
+  not failed.has(true) and not outcome.named().has(true)
 }

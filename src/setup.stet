@@ -7,6 +7,7 @@ import ./pulse
 import ./response { Response }
 import ./station { Station }
 import ./triples
+import ./verdict
 
 // A try that shaking has spoiled is made again, but only until this long after arrival.
 const deadline = 30 * 60 * samples_per_second
@@ -27,7 +28,7 @@ pub fn run(edit station: Station) -> Bool {
   // shaking after half an hour.
   claim result
     or (last clamps.unlock returned still_locked and still_locked.has(true))
-    or centering.given_up_on().size > 0
+    or verdict.has_failure()
     or (pulse.measure.calls.size >= 3 and not station.is_shaking())
     or (station.is_shaking() and station.now >= 30 * 60 * 100)
 
@@ -55,11 +56,8 @@ pub fn run(edit station: Station) -> Bool {
   }
 
   // The team is told of a centering that fails, and of no other.
-  claim centering.named() == centering.given_up_on()
-  claim centering.doubted() == centering.left_in_doubt()
-  claim if result {
-    centering.given_up_on().size == 0 and centering.left_in_doubt() == []
-  }
+  claim verdict.told() == verdict.found()
+  claim if result { not verdict.has_failure() }
 
   // Nothing drives the instrument after the pulse that passed.
   claim before Instrument.exchange(_) {
@@ -68,7 +66,7 @@ pub fn run(edit station: Station) -> Bool {
 
   still_locked = axes_of(clamps.unlock(edit station))
   for axis in still_locked {
-    invariant centering.named() == [] and centering.doubted() == []
+    invariant verdict.told() == []
 
     Journal.note(station.now, :still_locked(axis))
   }
@@ -79,8 +77,7 @@ pub fn run(edit station: Station) -> Bool {
   // Each pulse follows a centering, since the masses drift during a wait for calm.
   var calm_pulses = 0, last_conclusive: [Response; 3]? = none
   loop {
-    invariant centering.named() == [] and centering.given_up_on() == []
-    invariant centering.doubted() == [] and centering.left_in_doubt() == []
+    invariant verdict.told() == [] and verdict.found() == []
     invariant calm_pulses <= pulse.measure.calls.size and calm_pulses < 3
     invariant if last_conclusive is some(kept) {
       response.tells_apart(kept)
@@ -90,7 +87,7 @@ pub fn run(edit station: Station) -> Bool {
     }
 
     outcome = centering.center_at_once(edit station, deadline) else break
-    centering.report(station.now, outcome)
+    verdict.report(station.now, outcome)
     if outcome is not :centered(_) { return false }
 
     responses = pulse.measure(edit station)
@@ -104,7 +101,7 @@ pub fn run(edit station: Station) -> Bool {
       // The detector misses a jolt while the coil is on, and a noise that it has got used to.
       blurred = triples.map(reported, found => found.is_blurred())
       for axis in Axis.all {
-        invariant centering.named() == [] and centering.doubted() == []
+        invariant verdict.told() == []
 
         if not blurred[Int(axis)] {
           Journal.note(station.now, :tested(axis, reported[Int(axis)]))

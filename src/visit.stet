@@ -8,6 +8,7 @@ import ./routine
 import ./setup
 import ./station { Recorder, Station }
 import ./survey { Survey, WindowCount, whole_windows }
+import ./verdict
 
 pub type Outcome =
   | sound   // The masses are locked, and nothing went wrong.
@@ -26,7 +27,7 @@ fn report_survey(now: Size, ended: Survey) -> Curve? {
   claim Journal.note.calls.count(call => call.args.event is :survey_incomplete)
     == Int(whole_windows(ended.samples) < ended.wanted)
 
-  claim centering.named() == [] and centering.doubted() == []
+  claim verdict.told() == []
 
   site_curve = ended.curve()
   Journal.note(now, :surveyed(ended.tally()))
@@ -42,9 +43,8 @@ fn work(
   windows: WindowCount?,
   center_at: [Duration],
 ) -> (Bool, Curve?) {
-  claim centering.named() == centering.given_up_on()
-  claim centering.doubted() == centering.left_in_doubt()
-  claim if result.0 { centering.given_up_on().size == 0 }
+  claim verdict.told() == verdict.found()
+  claim if result.0 { not verdict.has_failure() }
   claim if result.0 and windows is some(wanted) {
     last Station.leave_service returned some(ended) and whole_windows(ended.samples) >= wanted
   }
@@ -52,12 +52,10 @@ fn work(
   if not setup.run(edit station) { return (false, none) }
   Journal.note(station.now, :recording)
   station.enter_service(windows.map(wanted => Survey.new(wanted)))
-  prove centering.named() == [] and centering.given_up_on() == []
-  prove centering.doubted() == [] and centering.left_in_doubt() == []
+  prove verdict.told() == [] and verdict.found() == []
   is_sound = routine.record(edit station, samples, center_at)
-  prove centering.named() == centering.given_up_on()
-  prove centering.doubted() == centering.left_in_doubt()
-  prove if is_sound { centering.given_up_on().size == 0 }
+  prove verdict.told() == verdict.found()
+  prove if is_sound { not verdict.has_failure() }
   ended = station.leave_service() else return (is_sound, none)
   (is_sound and ended.is_complete(), report_survey(station.now, ended))
 }
@@ -71,7 +69,7 @@ fn report_locks(now: Size, loose: Masses) {
       in_order(loose).map(axis => Event.not_locked(axis))
     }
 
-  claim centering.named() == [] and centering.doubted() == []
+  claim verdict.told() == []
 
   for axis in axes_of(loose) { Journal.note(now, :not_locked(axis)) }
   if not loose.has(true) { Journal.note(now, :ready_to_carry) }
@@ -118,9 +116,7 @@ pub fn run(samples: Size, windows: WindowCount? = none, center_at: [Duration] = 
   claim never uses Station.enter_service except [work]
 
   // A visit is sound only if its setup succeeded, and no centering failed.
-  claim if result.outcome is :sound {
-    setup.run returned true and centering.given_up_on().size == 0
-  }
+  claim if result.outcome is :sound { setup.run returned true and not verdict.has_failure() }
 
   // A survey passes only with all its whole windows, and only the station gives it samples.
   claim if result.outcome is :sound and windows is some(wanted) {
@@ -135,11 +131,9 @@ pub fn run(samples: Size, windows: WindowCount? = none, center_at: [Duration] = 
   claim never uses Survey.add except [Station.tick]
   claim never uses Curve.new except [Survey.curve]
 
-  // The journal names just the masses that a centering gave up on, once each time and in order.
-  claim centering.named() == centering.given_up_on()
-
-  // The same goes for the motors that a centering left in doubt.
-  claim centering.doubted() == centering.left_in_doubt()
+  // The journal tells just what the centerings found: the masses that they gave up on and the
+  // motors that they left in doubt, once each time and in order.
+  claim verdict.told() == verdict.found()
 
   // No mass is reported as faulty from a pulse that left 5,000 counts of its motion unexplained.
   claim before Journal.note(_, event) {
@@ -156,8 +150,7 @@ pub fn run(samples: Size, windows: WindowCount? = none, center_at: [Duration] = 
   (is_sound, site_curve) = work(edit station, samples, windows, center_at)
 
   Journal.note(station.now, :locking)
-  prove centering.named() == centering.given_up_on()
-  prove centering.doubted() == centering.left_in_doubt()
+  prove verdict.told() == verdict.found()
   loose = clamps.lock(edit station)
   report_locks(station.now, loose)
   Findings {
