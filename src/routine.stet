@@ -2,30 +2,101 @@
 // team asked for, but only in calm.
 import ./centering { Centering }
 import ./detector
-import ./instrument { Instrument, length_of, samples_per_second }
+import ./instrument { Instrument, Masses, samples_per_second }
 import ./journal { Journal }
+import ./schedule { Schedule }
 import ./settling { Forecast }
 import ./station { Recorder, Station }
 import ./triples
-import ./verdict
-
-const drift_limit_millivolts = 2000
+import ./verdict { Outcome }
 
 // A round is a forecast and a move, which take at most 9 s and 15 s.
 const longest_round = 24 * samples_per_second
 
-// Each try spoils some minutes of samples, so a stuck motor isn't tried again at once.
-const rest_after_failure = 30 * 60 * samples_per_second
-
-fn has_drifted(forecasts: [Forecast; 3]) -> Bool {
-  forecasts.any(forecast => forecast.current.abs() > drift_limit_millivolts)
+// The routine centerings of one recording.
+type Routine {
+  schedule: Schedule,
+  under_way: Centering? = none,
+  is_postponed: Bool = false,  // The journal has said so, in this spell of shaking.
+  named: Masses = [false; 3],  // those that any centering has given up on
 }
 
-// Whether one of the team's times has come since the setup or the last centering ended.
-fn is_asked_for(center_at: [Duration], served_until: Size, now: Size) -> Bool {
-  claim result == any time in center_at { served_until * 10_000 < time.micros() <= now * 10_000 }
+// Acts on one check of the masses.
+fn Routine.act_on(edit self, edit station: Station, forecasts: [Forecast; 3]) {
+  is_wanted = @under_way is not none or @schedule.is_due(forecasts, station.now)
+  if station.is_shaking() {
+    if is_wanted { @postpone(station.now) }
+    return
+  }
 
-  center_at.any(time => length_of(served_until) < time <= length_of(now))
+  @is_postponed = false
+
+  // A move would spoil a survey that's nearly finished.
+  is_held_back = station.is_filling_last_window()
+  if @under_way is none and is_wanted and not is_held_back { @begin(station.now, forecasts) }
+  @run_round(edit station, forecasts, is_held_back)
+}
+
+fn Routine.postpone(edit self, now: Size) {
+  if not @is_postponed { Journal.note(now, :postponed) }
+  @is_postponed = true
+  if edit @under_way is some(paused) { paused.postpone() }
+}
+
+fn Routine.begin(edit self, now: Size, forecasts: [Forecast; 3]) {
+  Journal.note(now, :recentering(triples.map(forecasts, forecast => forecast.current)))
+  @under_way = Centering.new()
+}
+
+// Takes any centering that's under way one round further. The ground has to be calm.
+fn Routine.run_round(
+  edit self,
+  edit station: Station,
+  forecasts: [Forecast; 3],
+  is_held_back: Bool,
+) {
+  var planned = @under_way else return
+  match planned.plan(forecasts, station.now, is_shaking: false) {
+    // The plan is dropped, so that no motor is judged on a move that it didn't make.
+    :turn(_) if is_held_back => {}
+    :turn(steps) => {
+      centering.turn_motors(edit station, steps)
+      @under_way = take planned
+    }
+    :finish(outcome) => @end_centering(station.now, outcome)
+  }
+}
+
+fn Routine.end_centering(edit self, now: Size, outcome: Outcome) {
+  verdict.report(now, outcome)
+  @under_way = none
+  @schedule.add_ending(now, outcome)
+  @named = triples.map([0, 1, 2], i => @named[i] or outcome.named()[i])
+}
+
+// Cuts short any centering that's under way. Returns whether no centering has named a mass.
+fn Routine.end_recording(edit self, now: Size) -> Bool {
+  if @under_way is some(unfinished) {
+    @end_centering(now, unfinished.cut_short(failed_before: @named))
+  }
+
+  not @named.has(true)
+}
+
+// The journal has told what the centerings found, and this has kept up with it.
+spec fn Routine.agrees_with_journal(self) -> Bool {
+  verdict.told() == verdict.found()
+    and verdict.were_named(@named)
+    and @named.has(true) == verdict.has_failure()
+    and unended() == Int(@under_way is not none)
+}
+
+// Any time that has come is being served, or is held back.
+spec fn Routine.overlooks_no_time(self, station: Station) -> Bool {
+  not @schedule.is_asked_for(station.now)
+    or @under_way is not none
+    or station.is_shaking()
+    or station.is_filling_last_window()
 }
 
 // How many centerings the journal has begun, less those that were centered, failed or cut short.
@@ -123,81 +194,31 @@ pub fn record(edit station: Station, samples: Size, center_at: [Duration] = []) 
   // Every sample of the recording is in service, if the station was.
   claim before Recorder.write(sample) { sample.marks.out_of_service != (old station).is_in_service }
 
-  var end = station.now + samples, served_until = station.now
-  var under_way: Centering? = none, is_postponed = false, rest_until = 0, failed = [false; 3]
+  end = station.now + samples
+  var routine = Routine { schedule: Schedule.new(center_at, start: station.now) }
+  var is_stopped = false
   while end - station.now >= longest_round {
-    invariant verdict.told() == verdict.found()
-    invariant failed.has(true) == verdict.has_failure()
-    invariant verdict.were_named(failed)
-    invariant unended() == Int(under_way is not none)
+    invariant routine.agrees_with_journal() and routine.overlooks_no_time(station)
+    invariant routine.schedule.center_at == center_at
+    invariant routine.schedule.has_every_ending((old station).now, station.now)
+    invariant station.now <= end and not is_stopped
     invariant (old station).has_surveyed_enough() or not station.has_surveyed_enough()
-    invariant (old station).now <= served_until <= station.now
-    invariant every verdict.report(ended, outcome) returned _ {
-      ended <= served_until
-        and (outcome is :centered(_) or ended + rest_after_failure <= rest_until)
-    }
-
-    invariant served_until == (old station).now
-      or any verdict.report(ended, _) returned _ { ended == served_until }
-    invariant not is_asked_for(center_at, served_until, station.now)
-      or under_way is not none
-      or station.is_shaking()
-      or station.is_filling_last_window()
 
     _ = Journal.flush()
-    if Recorder.flush() is not :done {
-      end = station.now
-      break
-    }
+    is_stopped = Recorder.flush() is not :done
+    if is_stopped { break }
 
     forecasts = settling.forecast(edit station) else break
-    if not station.is_shaking() { is_postponed = false }
-    is_due = (station.now >= rest_until and has_drifted(forecasts))
-      or is_asked_for(center_at, served_until, station.now)
-    if under_way is none and not is_due { continue }
-
-    if station.is_shaking() {
-      if not is_postponed { Journal.note(station.now, :postponed) }
-      is_postponed = true
-      if edit under_way is some(paused) { paused.postpone() }
-      continue
-    }
-
-    // A move would spoil a survey that's nearly finished.
-    is_held_back = station.is_filling_last_window()
-    if under_way is none {
-      if is_held_back { continue }
-      Journal.note(station.now, :recentering(triples.map(forecasts, f => f.current)))
-    }
-
-    var current = under_way else Centering.new()
-    match current.plan(forecasts, station.now, is_shaking: false) {
-      // The plan is dropped, so that no motor is judged on a move that it didn't make.
-      :turn(_) if is_held_back => {}
-      :turn(steps) => {
-        centering.turn_motors(edit station, steps)
-        under_way = take current
-      }
-      :finish(outcome) => {
-        under_way = none
-        served_until = station.now
-        verdict.report(station.now, outcome)
-        if outcome is :failed(masses, _) {
-          failed = triples.map([0, 1, 2], i => failed[i] or masses[i])
-          rest_until = station.now + rest_after_failure
-        }
-      }
-    }
+    routine.act_on(edit station, forecasts)
   }
 
-  while station.now < end and not station.has_surveyed_enough() {
+  // What's left is too short for a round. It's skipped after a failed write or a signal, since its
+  // samples would only be lost, and would delay the locking.
+  while not is_stopped and station.now < end and not station.has_surveyed_enough() {
     invariant station.now <= end
 
     _ = station.listen()
   }
 
-  unfinished = under_way else return not failed.has(true)
-  outcome = unfinished.cut_short(failed_before: failed)
-  verdict.report(station.now, outcome)
-  not failed.has(true) and not outcome.named().has(true)
+  routine.end_recording(station.now)
 }
