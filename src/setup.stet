@@ -6,7 +6,6 @@ import ./journal { Journal }
 import ./pulse
 import ./response { Response }
 import ./station { Station }
-import ./triples
 import ./verdict
 
 // A try that shaking has spoiled is made again, but only until this long after arrival.
@@ -19,7 +18,14 @@ spec fn were_told_apart() -> Bool {
   any pulse.measure returned responses { response.tells_apart(responses) }
 }
 
-// Returns whether the instrument is fit to record. If it isn't, the journal says why.
+// These are one pulse's responses, and it told the masses apart if any pulse has.
+spec fn is_fit_to_report(kept: [Response; 3]) -> Bool {
+  (any pulse.measure returned responses { identical(kept, responses) })
+    and (response.tells_apart(kept) or not were_told_apart())
+}
+
+// Returns whether the instrument is fit to record. If it isn't, the step that failed has told the
+// journal why.
 pub fn run(edit station: Station) -> Bool {
   // It succeeds if, and only if, all three masses passed their latest pulse.
   claim result == (last pulse.measure returned responses and response.all_pass(responses))
@@ -64,59 +70,76 @@ pub fn run(edit station: Station) -> Bool {
     not (last pulse.measure returned responses and response.all_pass(responses))
   }
 
-  still_locked = axes_of(clamps.unlock(edit station))
-  for axis in still_locked {
-    invariant verdict.told() == []
+  if not unlock(edit station) { return false }
 
-    Journal.note(station.now, :still_locked(axis))
-  }
-
-  if not still_locked.is_empty() { return false }
-  Journal.note(station.now, :unlocked)
-
-  // Each pulse follows a centering, since the masses drift during a wait for calm.
-  var calm_pulses = 0, last_conclusive: [Response; 3]? = none
+  var calm_pulses = 0, to_report: [Response; 3]? = none
   loop {
     invariant verdict.told() == [] and verdict.found() == []
     invariant calm_pulses <= pulse.measure.calls.size and calm_pulses < 3
-    invariant if last_conclusive is some(kept) {
-      response.tells_apart(kept)
-        and any pulse.measure returned responses { identical(kept, responses) }
-    } else {
-      not were_told_apart()
-    }
+    invariant if to_report is some(kept) { is_fit_to_report(kept) } else { not were_told_apart() }
 
-    outcome = centering.center_at_once(edit station, deadline) else break
-    verdict.report(station.now, outcome)
-    if outcome is not :centered(_) { return false }
+    // Each pulse follows a centering, since the masses drift during a wait for calm.
+    if not center(edit station) { return false }
 
-    responses = pulse.measure(edit station)
-    is_good = responses.all(found => found.verdict() is :good)
-    if response.is_conclusive(responses) { last_conclusive = responses }
+    latest = pulse.measure(edit station)
+    clearest = clearer_pulse(to_report, latest)
+    is_good = latest.all(found => found.verdict() is :good)
     if not station.is_shaking() { calm_pulses += 1 }
     if is_good or calm_pulses == most_calm_pulses {
-      // One mass's fault has the pulse repeated for all, and shaking may spoil the last of those.
-      reported = last_conclusive else responses
-
-      // The detector misses a jolt while the coil is on, and a noise that it has got used to.
-      blurred = triples.map(reported, found => found.is_blurred())
-      for axis in Axis.all {
-        invariant verdict.told() == []
-
-        if not blurred[Int(axis)] {
-          Journal.note(station.now, :tested(axis, reported[Int(axis)]))
-        }
-      }
-
-      if blurred.has(true) { break }
+      report_pulse(station.now, clearest)
       return is_good
     }
 
+    to_report = clearest
     Journal.note(station.now, :testing_again)
-    while station.is_shaking() and station.now < deadline { _ = station.listen() }
-    if station.is_shaking() { break }
+    if not wait_for_calm(edit station) { return false }
+  }
+}
+
+// Returns whether all three masses are free.
+fn unlock(edit station: Station) -> Bool {
+  claim verdict.told() == []
+
+  still_locked = axes_of(clamps.unlock(edit station))
+  for axis in still_locked { Journal.note(station.now, :still_locked(axis)) }
+  if still_locked.is_empty() { Journal.note(station.now, :unlocked) }
+  still_locked.is_empty()
+}
+
+// Returns whether all three masses are centered.
+fn center(edit station: Station) -> Bool {
+  outcome = centering.center_at_once(edit station, deadline) else {
+    Journal.note(station.now, :too_shaky)
+    return false
   }
 
-  Journal.note(station.now, :too_shaky)
-  false
+  verdict.report(station.now, outcome)
+  outcome is :centered(_)
+}
+
+// Returns whether the calm came in time.
+fn wait_for_calm(edit station: Station) -> Bool {
+  while station.is_shaking() and station.now < deadline { _ = station.listen() }
+  if station.is_shaking() { Journal.note(station.now, :too_shaky) }
+  not station.is_shaking()
+}
+
+// One mass's fault has the pulse repeated for all, and shaking may spoil the last of those. So a
+// pulse that showed which masses are sound gives way only to another that does.
+fn clearer_pulse(earlier: [Response; 3]?, latest: [Response; 3]) -> [Response; 3] {
+  kept = earlier else return latest
+  if response.is_conclusive(kept) and not response.is_conclusive(latest) { kept } else { latest }
+}
+
+// The detector misses a jolt while the coil is on, and a noise that it has got used to. So a mass
+// that's blurred is left out, and the ground is blamed.
+fn report_pulse(now: Size, responses: [Response; 3]) {
+  claim verdict.told() == []
+
+  for axis in Axis.all {
+    found = responses[Int(axis)]
+    if not found.is_blurred() { Journal.note(now, :tested(axis, found)) }
+  }
+
+  if responses.any(found => found.is_blurred()) { Journal.note(now, :too_shaky) }
 }
