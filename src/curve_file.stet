@@ -2,6 +2,7 @@
 import io
 import tasks
 import ./curve { Curve }
+import ./grace
 
 // Whether `path` leads to the ordinary file that the rows or the journal are going to. The streams'
 // own names don't count, since a save adds to those.
@@ -26,7 +27,7 @@ pub fn save(path: Path, found: Curve) -> Bool {
   {
     io.save(path, text) catch io.Error { reason: :canceled, .. } {
       // After a signal there's no time to wait for the disk.
-      tasks.uncanceled(1.5s, () => io.save(path, text, durable: false))
+      tasks.uncanceled(grace.curve_wait, () => io.save(path, text, durable: false))
     }
   } catch _ {
     return false

@@ -10,7 +10,9 @@ import cli
 import io
 import sockets
 import tasks
+import unix
 import ./curve_file
+import ./grace
 import ./instrument { Instrument, samples_in }
 import ./journal { Journal }
 import ./messages { Messages }
@@ -19,6 +21,9 @@ import ./output { Output }
 import ./simulator/site { Site }
 import ./station { Recorder }
 import ./visit { Outcome }
+
+const stopping_signals: List<unix.SignalKind> = [:int, :term, :hup, :quit, :xcpu]
+const ignored_signals: List<unix.SignalKind> = [:usr1, :usr2, :alrm]
 
 // Only `Output` writes to standard output, apart from `--help`.
 claim never uses Stdout except [Output.write_rows, cli.read, cli.report]
@@ -89,10 +94,7 @@ fn run() -> u8 {
 
   options = read_options() catch e { return cli.report(e) }
 
-  // A signal cancels the visit's waits. Rows that are half written then get 2 s, locking takes
-  // milliseconds, the curve gets 1.5 s and the last lines 5 s. The 9 s have to outlast those, or a
-  // 3 would be lost.
-  (exit_code, received) = sockets.until_signal([:int, :term, :hup, :quit, :xcpu], 9s, () => {
+  (exit_code, received) = sockets.until_signal(stopping_signals, grace.total, () => {
     var output = Output.new(), messages = Messages.new()
     findings = with Instrument = Site.new(options.conditions()),
         Recorder = edit output,
@@ -117,5 +119,5 @@ fn main() -> u8 {
 
   // These signals are ignored, since their queue is never read. It quits while they still are, or
   // one that came in the last moment would take the place of the exit code.
-  sockets.receive_signals([:usr1, :usr2, :alrm], _ => tasks.quit(run()))
+  sockets.receive_signals(ignored_signals, _ => tasks.quit(run()))
 }

@@ -4,10 +4,8 @@ import exec
 import net
 import system
 import tasks
+import ./grace
 import ./journal { Event, Journal }
-
-// After a signal, the last lines wait this long for their reader.
-const last_wait = 5s
 
 pub type Messages {
   stream: net.ConnId?,  // none if standard error can't be opened, as on a simulated machine
@@ -53,7 +51,7 @@ pub fn Messages.send(edit self) {
 // Sends the last lines. A signal, before or during that, leaves the reader a little longer.
 pub fn Messages.finish(edit self) {
   @send()
-  tasks.uncanceled(last_wait, () => @send())
+  tasks.uncanceled(grace.last_lines_wait, () => @send())
 }
 
 pub Messages is Journal {
