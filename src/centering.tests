@@ -1,17 +1,10 @@
-import ./clamps
-import ./fakes { Tape, typical }
+import ./fakes { Tape, typical, unlocked }
 import ./instrument { Axis, Instrument }
 import ./simulator/mass { Build }
 import ./simulator/site { Conditions, Site }
 import ./station { Recorder }
 
 with Recorder = Tape {}
-
-fn unlocked() -> Station {
-  var station = Station.new()
-  _ = clamps.unlock(edit station)
-  station
-}
 
 fn center(edit station: Station) -> Outcome {
   center_at_once(edit station, 60_000) else panic("the ground is calm")

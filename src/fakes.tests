@@ -1,7 +1,10 @@
 // What the tests of several modules share.
 import ./channels { Channels }
+import ./clamps
+import ./instrument { Axis }
 import ./journal { Event, Journal }
-import ./station { Recorder, Sample }
+import ./station { Recorder, Sample, Station }
+import ./simulator/ground { Shake }
 import ./simulator/mass { Build }
 
 // Keeps all that's recorded, and says that it has failed once it has `room` samples.
@@ -25,6 +28,36 @@ pub Diary is Journal {
 }
 
 pub fn Diary.events(self) -> List<Event> { @entries.map(entry => entry.1) }
+
+// The masses that couldn't be centered, once for each time that the journal said so.
+pub fn Diary.not_centered(self) -> List<Axis> {
+  @events().filter_map(event => if event is :not_centered(axis) { axis } else { none })
+}
+
+// The masses that a test pulse was reported to have found faulty.
+pub fn Diary.blamed_by_pulse(self) -> List<Axis> {
+  @events().filter_map(event => {
+    if event is :tested(axis, found) and found.verdict() is not :good { axis } else { none }
+  })
+}
+
+// A station whose clamps have just been opened, 3.01 s after arrival.
+pub fn unlocked() -> Station {
+  var station = Station.new()
+  _ = clamps.unlock(edit station)
+  station
+}
+
+// Like spells of shaking, one in each `period` from `start` on.
+pub fn trains(
+  start: Duration,
+  length: Duration,
+  strength: F64,
+  count: Int,
+  period: Duration = 1m,
+) -> List<Shake> {
+  List.filled_by(count, i => Shake { start: start + period * i, length, strength })
+}
 
 // A mass in the middle of the datasheet's ranges, which is centered and doesn't drift.
 pub const typical = Build {

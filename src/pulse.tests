@@ -1,7 +1,6 @@
 import random
 import ./centering
-import ./clamps
-import ./fakes { Tape }
+import ./fakes { Tape, unlocked }
 import ./instrument { Instrument }
 import ./simulator/mass { Build }
 import ./simulator/site { Conditions, Site }
@@ -13,8 +12,7 @@ test "straight after centering, one pulse finds each period and damping to 2%" (
   var rng = random.new(seed)
   builds = [Build.draw(edit rng), Build.draw(edit rng), Build.draw(edit rng)]
   with Instrument = Site.with_builds(Conditions { seed, warming_degrees: 6.0 }, builds) {
-    var station = Station.new()
-    _ = clamps.unlock(edit station)
+    var station = unlocked()
     expect centering.center_at_once(edit station, 60_000) is some(:centered(_))
     for i, found in measure(edit station) {
       expect found.period.is_near(builds[i].period, 0.1)

@@ -1,7 +1,6 @@
 import random
 import ./channels { Channels }
-import ./clamps
-import ./fakes { Diary, Tape, typical }
+import ./fakes { Diary, Tape, trains, typical, unlocked }
 import ./instrument { Axis, Drive, Frame, Masses, axes_of }
 import ./simulator/ground { Shake }
 import ./simulator/mass { Build, Fault }
@@ -31,8 +30,7 @@ fn drifting(shakes: List<Shake> = [], faults: List<(Axis, Fault)> = []) -> Watch
 }
 
 fn record_for(length: Duration, center_at: [Duration] = []) -> Bool {
-  var station = Station.new()
-  _ = clamps.unlock(edit station)
+  var station = unlocked()
   record(edit station, instrument.samples_in(length), center_at)
 }
 
@@ -171,7 +169,7 @@ test "a mass on its stop that has failed before is named again after two moves" 
   (length, times) = each((2170s, 1), (2195s, 2))
   with Instrument = beyond_its_stop(20, 10, [(:u, :jammed_motor)]) { expect not record_for(length) }
   expect Journal.events().has(:cut_short)
-  expect Journal.events().count(event => event is :not_centered(_)) == times
+  expect Journal.not_centered().size == times
 }
 
 // The screw has 4,000 steps each way, so any of these centers is within its reach.
@@ -229,13 +227,13 @@ fn survey_for(
   rest: Size = 0,
   center_at: [Duration] = [],
 ) -> Bool {
-  var begun = Survey.new(wanted), station = Station.new()
+  var begun = Survey.new(wanted)
   for number in 0..head_start {
     channels = Channels { vertical: number % 3, north: number % 5, east: number % 7 }
     begun.add(Sample { number, channels, marks: Marks {} })
   }
 
-  _ = clamps.unlock(edit station)
+  var station = unlocked()
   station.hold(:idle, rest)
   station.enter_service(begun)
   record(edit station, instrument.samples_in(30m), center_at) and station.has_surveyed_enough()
@@ -269,8 +267,7 @@ fn off_center(shakes: List<Shake>) -> Watched {
 
 test "a paused centering makes no move in the last window, and its motor isn't blamed for that" {
   // The jolts spoil the window five times, each after a round or two in calm.
-  var shakes = [Shake { start: 13s, length: 3m, strength: 30.0 }]
-    + List.filled_by(5, i => Shake { start: 222s + 30s * i, length: 1s, strength: 30.0 })
+  var shakes = [Shake { start: 13s, length: 3m, strength: 30.0 }] + trains(222s, 1s, 30.0, 5, 30s)
   with Instrument = off_center(shakes) {
     expect survey_for(10, head_start: 9 * 2048)
     expect Instrument.starts.size == 1 and Instrument.now > 36_000

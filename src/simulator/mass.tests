@@ -1,12 +1,11 @@
-const plain = Build {
-  period: 5.0,
-  damping: 0.7,
+import ../fakes { typical }
+
+const off_center = Build {
+  ..typical,
   creep_seconds: 6.0,
-  millivolts_per_step: 10.0,
   millivolts_per_degree: 400.0,
   offset_millivolts: 3000.0,
   backlash_steps: 0,
-  clamp_stroke: 200,
 }
 
 // Holds one drive on still ground, and returns the last reading.
@@ -17,14 +16,14 @@ fn Mass.hold(edit self, drive: Drive, seconds: Int, degrees: F64 = 0.0) -> Readi
 }
 
 fn unlocked(faults: [Fault] = []) -> Mass {
-  var mass = Mass.new(:u, plain, faults, random.new(1))
+  var mass = Mass.new(:u, off_center, faults, random.new(1))
   _ = mass.hold(:open_clamps([true; 3]), 3)
   _ = mass.hold(:idle, 20)
   mass
 }
 
 test "a mass arrives locked, and swings to its offset once it's free" {
-  var mass = Mass.new(:u, plain, [], random.new(1))
+  var mass = Mass.new(:u, off_center, [], random.new(1))
   expect mass.hold(:coil, 5) == Reading { velocity: 0, position: 0, is_switch_closed: true }
   expect unlocked().read(0.0, 0.0)
     == Reading { velocity: 0, position: 3000, is_switch_closed: false }

@@ -1,15 +1,7 @@
 import ../channels
+import ../fakes { typical }
 
-const centered = Build {
-  period: 5.0,
-  damping: 0.7,
-  creep_seconds: 6.0,
-  millivolts_per_step: 10.0,
-  millivolts_per_degree: 400.0,
-  offset_millivolts: 0.0,
-  backlash_steps: 5,
-  clamp_stroke: 200,
-}
+const drifting = Build { ..typical, millivolts_per_degree: 400.0 }
 
 fn Site.hold(edit self, drive: Drive, seconds: Int) -> Frame {
   for _ in 1..seconds * samples_per_second { _ = @advance(drive) }
@@ -28,8 +20,8 @@ test "a seed always gives the same site" {
 }
 
 test "the masses drift as the instrument warms" {
-  var mild = Site.with_builds(Conditions {}, [centered; 3])
-  var hot = Site.with_builds(Conditions { warming_degrees: 10.0 }, [centered; 3])
+  var mild = Site.with_builds(Conditions {}, [drifting; 3])
+  var hot = Site.with_builds(Conditions { warming_degrees: 10.0 }, [drifting; 3])
   _ = (mild.hold(:open_clamps([true; 3]), 3), hot.hold(:open_clamps([true; 3]), 3))
 
   // Ten minutes are a quarter of the time constant: 10° × (1 - e^-0.25) × 400 mV = 885 mV.
@@ -45,7 +37,7 @@ test "a fault is only in the mass that it names" {
 
 // A seismometer follows the ground only above its own frequency, so the match isn't exact.
 test "the three channels follow the ground's motion" {
-  var site = Site.with_builds(Conditions { seed: each(0..4) }, [centered; 3])
+  var site = Site.with_builds(Conditions { seed: each(0..4) }, [drifting; 3])
   _ = site.hold(:open_clamps([true; 3]), 3)
   _ = site.hold(:idle, 20)
   var ground = copy site.ground, shared = [0.0; 3], true_power = [0.0; 3]
