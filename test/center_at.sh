@@ -1,9 +1,10 @@
 #!/bin/sh
 # Runs the built program, $PROGRAM, for a day with a centering asked for every two minutes, latest
 # first.
-set -eu
+. "$(dirname "$0")/helpers.sh"
 
-"$PROGRAM" --record 24h $(seq -f '--center-at %gm' 1440 -2 2) > /dev/null 2> journal
+visit day --record 24h $(seq -f '--center-at %gm' 1440 -2 2) > /dev/null 2> journal
+expect_code day 0
 
 # Each begins within one check of its own time.
 awk -F '[: ]' '
@@ -15,5 +16,5 @@ awk -F '[: ]' '
   END { if (begun != 720) { print begun " centerings began"; exit 1 } }' journal
 
 # One more is in the setup.
-test "$(grep -c '  centered: ' journal)" = 721
-tail -n 1 journal | grep -q 'ready to carry$'
+expect_count journal '  centered: ' 721
+expect_last_line journal 'ready to carry$'
