@@ -198,7 +198,8 @@ pub fn record(edit station: Station, samples: Size, center_at: [Duration] = []) 
   var routine = Routine { schedule: Schedule.new(center_at, start: station.now) }
   var is_stopped = false
   while end - station.now >= longest_round {
-    invariant routine.agrees_with_journal() and routine.overlooks_no_time(station)
+    invariant routine.agrees_with_journal()
+    invariant routine.overlooks_no_time(station)
     invariant routine.schedule.center_at == center_at
     invariant routine.schedule.has_every_ending((old station).now, station.now)
     invariant station.now <= end and not is_stopped

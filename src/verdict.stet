@@ -39,7 +39,7 @@ pub fn report(now: Size, outcome: Outcome) {
 }
 
 // What a verdict says of one mass: it couldn't be centered, or its motor is in doubt.
-pub type Mention = named(Axis) | in_doubt(Axis)
+pub spec type Mention = named(Axis) | in_doubt(Axis)
 
 // The names come before the doubts, and both are in the order U, V, W.
 pub spec fn mentions_in(outcome: Outcome) -> [Mention] {
